@@ -1,11 +1,17 @@
-// Signing up and logging in. A new account can't see or do anything.
+// Signing up, logging in and giving roles. A new account can't see or do anything.
+import error
+import json { Json }
 import server/http { Anyone, NoLimit, Request, Response, SignedIn }
 import server/members
 import server/verbs { Verbs }
+import ./paging
+import ./roles { Planner, Role }
 import ./state { database }
 
 pub fn add_routes(edit router: http.Router<Text>) {
   router.write("POST /logout", log_out)
+  router.read("GET /members", list_members)
+  router.write("PUT /members/:name/role", set_role)
 
   // These hash a password, so they get a longer time limit.
   router.with(members.slow, group => {
@@ -25,4 +31,28 @@ fn log_in(_: Anyone<NoLimit>, request: Request) -> Response {
 
 fn log_out(caller: SignedIn<Text>, request: Request) -> Response {
   members.log_out(request, caller, database)
+}
+
+data MemberView is Json { name: Text, role: Role }
+data MemberPage is Json { members: List<MemberView>, next: Text? }
+
+fn list_members(_: Planner, wanted: paging.Wanted) -> MemberPage {
+  page = database.members().list(wanted.from, wanted.limit)
+  views = page.items.map(member => {
+    MemberView { name: member.name, role: Role.of_rank(member.role) }
+  })
+
+  MemberPage { members: views, next: page.next }
+}
+
+data NewRole is Json { role: Role }
+
+// The library lets a caller give roles up to their own, and only to those below them.
+fn set_role(planner: Planner, request: Request, name: Str, new: NewRole) -> Response {
+  database.write(request, planner, (_, tx) => {
+    member = error.found(tx.members.by_name(name))
+    members.set_role(edit tx, member.id, new.role.rank, members.as_staff(planner), database)
+    tx.withhold_stored_responses(member.id)
+    http.json_of(200, MemberView { name: member.name, role: new.role })
+  })
 }

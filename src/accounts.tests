@@ -1,0 +1,37 @@
+import server/scenarios
+import ./scenes { admin, appoint, give_role, sign_up, with_server }
+
+with scenarios
+
+test "a planner admits solvers, and nobody promotes themselves" {
+  with_server(() => {
+    (priya, ravi) = (appoint("priya", "planner"), sign_up("ravi"))
+    expect give_role(ravi, "ravi", "solver").status() == 403
+    expect give_role(priya, "ravi", "solver").status() == 200
+    expect give_role(ravi, "ravi", "planner").status() == 403
+    expect give_role(priya, "ravi", "admin").status() == 403
+    expect give_role(priya, "nobody", "solver").status() == 404
+    expect give_role(priya, "ravi", "pilot").status() == 400
+
+    expect ravi.get("/members").status() == 403
+    expect priya.get("/members").json_at("members.2") == `{"name":"ravi","role":"solver"}`
+  })
+}
+
+test "only an admin takes a planner's role away" {
+  with_server(() => {
+    (priya, uday) = (appoint("priya", "planner"), appoint("uday", "planner"))
+    expect give_role(priya, "uday", "newcomer").status() == 403
+    expect give_role(admin(), "uday", "newcomer").status() == 200
+    expect uday.get("/members").status() == 403
+  })
+}
+
+test "members are listed a page at a time" {
+  with_server(() => {
+    priya = appoint("priya", "planner")
+    first = priya.get("/members?limit=1")
+    expect first.int_at("members.size") == 1 and first.text_at("members.0.name") == "asha"
+    expect priya.get("/members?from={first.text_at("next")}").text_at("members.0.name") == "priya"
+  })
+}
