@@ -1,0 +1,19 @@
+// Flights and aircraft for tests.
+import ./calendar { Time }
+import ./fleet { Aircraft, AircraftType, Flight }
+
+// `clock` is the Indian time on the first of March, as in 1430. Add 2400 for each later day.
+pub fn at(clock: Int) -> Time {
+  midnight = Time.read("2027-03-01T00:00:00+05:30") else panic("that's a time")
+  Time { minute: midnight.minute + clock / 100 * 60 + clock % 100 }
+}
+
+pub fn flight(id: Str, from: Str, to: Str, departs: Int, arrives: Int) -> Flight {
+  Flight { id, from, to, departs: at(departs), arrives: at(arrives) }
+}
+
+pub fn a320() -> AircraftType { AircraftType { name: "A320", turnaround_minutes: 30 } }
+
+pub fn aircraft(tail: Str, starts_at: Str, model: AircraftType = a320()) -> Aircraft {
+  Aircraft { tail, model, starts_at, ready: at(0) }
+}
