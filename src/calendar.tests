@@ -15,3 +15,16 @@ test "a time is never rounded or guessed" {
 }
 
 test "every time reads back" (given: Time) { expect Time.read(given.text()) == given }
+
+fn minute_of(text: Str) -> Int { Time.read(text)?.minute else panic("that's a time") }
+
+test "days and nights go by Indian time" {
+  period = Period { first_day: time.Date { year: 2027, month: 3, day: 1 }, days: 2 }
+  expect period.start().text() == "2027-03-01T00:00:00+05:30"
+  expect not period.has(Time { minute: minute_of("2027-02-28T23:59:00+05:30") })
+  expect period.has(period.start())
+  expect period.has(Time { minute: minute_of("2027-03-02T23:59:00+05:30") })
+  expect not period.has(Time { minute: minute_of("2027-03-03T00:00:00+05:30") })
+  expect period.night(1).from == minute_of("2027-03-02T22:00:00+05:30")
+  expect period.night(1).until == minute_of("2027-03-03T06:00:00+05:30")
+}

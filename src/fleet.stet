@@ -1,6 +1,6 @@
 // Flights and aircraft, as planners describe them. None of this changes after an upload.
 import json { Json }
-import ./calendar { minutes_per_day, Time }
+import ./calendar { max_days, minutes_per_day, night_minutes, Time }
 
 // Codes are compared exactly, so each has only one spelling.
 fn is_code(text: Str) -> Bool {
@@ -27,9 +27,28 @@ pub data Flight {
 
 pub Flight is Json
 
-pub data AircraftType { name: Code, turnaround_minutes: Minutes }
+pub type Bases = List<Airport> where it.size <= 100, "can't have more than 100 airports"
+pub type MaintenanceMinutes = Int where 1 <= it <= night_minutes
+pub type Nights = Int where 0 <= it <= max_days
+
+// A night is "away" unless the aircraft spends `maintenance_minutes` of it, without a break, at
+// one of its bases.
+pub data AircraftType {
+  name: Code,
+  turnaround_minutes: Minutes,
+  maintenance_bases: Bases,
+  maintenance_minutes: MaintenanceMinutes,
+  max_nights_away: Nights,  // In a row.
+}
+
 pub AircraftType is Json
 
-// `starts_at` and `ready` say where and when it can first depart.
-pub data Aircraft { tail: Tail, model: AircraftType, starts_at: Airport, ready: Time }
+pub data Aircraft {
+  tail: Tail,
+  model: AircraftType,
+  starts_at: Airport,   // Where it can first depart,
+  ready: Time,          // and when.
+  nights_away: Nights,  // How many it has had in a row when the schedule begins.
+}
+
 pub Aircraft is Json { model as "type" }

@@ -1,6 +1,11 @@
 // Flights and aircraft for tests.
-import ./calendar { Time }
+import time
+import ./calendar { Period, Time }
 import ./fleet { Aircraft, AircraftType, Flight }
+
+pub fn march(days: Int) -> Period {
+  Period { first_day: time.Date { year: 2027, month: 3, day: 1 }, days }
+}
 
 // `clock` is the Indian time on the first of March, as in 1430. Add 2400 for each later day.
 pub fn at(clock: Int) -> Time {
@@ -12,8 +17,16 @@ pub fn flight(id: Str, from: Str, to: Str, departs: Int, arrives: Int) -> Flight
   Flight { id, from, to, departs: at(departs), arrives: at(arrives) }
 }
 
-pub fn a320() -> AircraftType { AircraftType { name: "A320", turnaround_minutes: 30 } }
+pub fn a320() -> AircraftType {
+  AircraftType {
+    name: "A320",
+    turnaround_minutes: 30,
+    maintenance_bases: ["DEL"],
+    maintenance_minutes: 300,
+    max_nights_away: 1,
+  }
+}
 
 pub fn aircraft(tail: Str, starts_at: Str, model: AircraftType = a320()) -> Aircraft {
-  Aircraft { tail, model, starts_at, ready: at(0) }
+  Aircraft { tail, model, starts_at, ready: at(0), nights_away: 0 }
 }
