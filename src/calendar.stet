@@ -30,7 +30,7 @@ pub Time is FromText {
 
 pub type FirstDay = time.Date where 2000 <= it.year <= 3000, "must be in the years 2000 to 3000"
 
-pub const max_days = 366
+pub const max_days = 62
 pub type Days = Int where 1 <= it <= max_days
 
 // The days that a schedule covers, in India. Each is followed by a night, numbered from 0.

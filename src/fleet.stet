@@ -13,6 +13,10 @@ pub type FlightId = Code
 pub type Tail = Code  // An aircraft's registration, such as VT-ABC.
 
 pub type Minutes = Int where 0 <= it <= minutes_per_day
+pub type Seats = Int where 0 <= it <= 10_000
+
+// A price in whole rupees, up to one crore.
+pub type Rupees = Int where 0 <= it <= 10_000_000
 
 pub data Flight {
   id: FlightId,
@@ -20,6 +24,8 @@ pub data Flight {
   to: Airport,
   departs: Time,
   arrives: Time,
+  demand: Seats,
+  fare: Rupees,                     // What's lost for each passenger who can't be seated.
   turnaround_minutes: Minutes = 0,  // After this flight, if it needs longer than its aircraft does.
 }
   where 0 < @arrives.minute - @departs.minute <= minutes_per_day,
@@ -35,6 +41,10 @@ pub type Nights = Int where 0 <= it <= max_days
 // one of its bases.
 pub data AircraftType {
   name: Code,
+  seats: Seats,
+  cost_per_departure: Rupees,
+  cost_per_minute: Rupees,
+  cost_per_night_away: Rupees,
   turnaround_minutes: Minutes,
   maintenance_bases: Bases,
   maintenance_minutes: MaintenanceMinutes,

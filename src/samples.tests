@@ -13,13 +13,17 @@ pub fn at(clock: Int) -> Time {
   Time { minute: midnight.minute + clock / 100 * 60 + clock % 100 }
 }
 
-pub fn flight(id: Str, from: Str, to: Str, departs: Int, arrives: Int) -> Flight {
-  Flight { id, from, to, departs: at(departs), arrives: at(arrives) }
+pub fn flight(id: Str, from: Str, to: Str, departs: Int, arrives: Int, demand: Int = 60) -> Flight {
+  Flight { id, from, to, departs: at(departs), arrives: at(arrives), demand, fare: 5_000 }
 }
 
 pub fn a320() -> AircraftType {
   AircraftType {
     name: "A320",
+    seats: 180,
+    cost_per_departure: 50_000,
+    cost_per_minute: 3_000,
+    cost_per_night_away: 20_000,
     turnaround_minutes: 30,
     maintenance_bases: ["DEL"],
     maintenance_minutes: 300,

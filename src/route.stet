@@ -1,0 +1,43 @@
+// An aircraft and its flights. The plan is made of Routes, and a Route can't be made unless it can
+// be flown.
+import server/store
+import ./calendar { Period }
+import ./connections { connects, first_miss, Miss }
+import ./costs { Cost, price, true_cost }
+import ./fleet { Aircraft, Flight, Tail }
+import ./maintenance { first_overdue_night, is_never_overdue }
+
+pub spec fn is_workable(aircraft: Aircraft, flights: [Flight], period: Period) -> Bool {
+  connects(aircraft, flights) and is_never_overdue(aircraft, flights, period)
+}
+
+pub type Route {
+  pub readonly aircraft: Aircraft,
+  pub readonly flights: List<Flight>,
+  pub readonly period: Period,
+}
+  claim is_workable(@aircraft, @flights, @period)
+
+pub Route is store.Row, Equal
+
+pub type Fault = misses(Miss) | overdue(night: Int)
+pub data Unworkable { tail: Tail, fault: Fault }
+
+pub fn Route.new(take aircraft: Aircraft, take flights: List<Flight>, period: Period) -> Route {
+  claim succeeds == is_workable(aircraft, flights, period)
+  claim if succeeds {
+    result.aircraft == aircraft and result.flights == flights and result.period == period
+  }
+
+  if first_miss(aircraft, flights) is some(miss) {
+    fail Unworkable { tail: aircraft.tail, fault: :misses(miss) }
+  }
+
+  if first_overdue_night(aircraft, flights, period) is some(night) {
+    fail Unworkable { tail: aircraft.tail, fault: :overdue(night) }
+  }
+
+  Route { aircraft, flights, period }
+}
+
+pub fn Route.cost(self) -> Cost { price(@aircraft, @flights, @period) }
