@@ -11,6 +11,7 @@ import server/members
 import server/saved_state
 import ./accounts
 import ./planning
+import ./refusals
 import ./roles { Role }
 import ./state { database }
 
@@ -44,7 +45,7 @@ fn main() {
         port,
         http_config,
         sign_in,
-        http.coded_errors,
+        refusals.respond,
         add_routes,
         store: database.upkeep(),
       )

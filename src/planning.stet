@@ -3,17 +3,23 @@ import json { Json }
 import server/http { Created, Reply, Request, Response }
 import server/verbs { Verbs }
 import ./roles { Planner }
-import ./state { database, Schedule, ScheduleName }
+import ./state { database }
+import ./upload { Upload }
 
-pub fn add_routes(edit router: http.Router<Text>) { router.write("POST /schedules", add_schedule) }
+pub fn add_routes(edit router: http.Router<Text>) {
+  // The largest schedule takes about 10 MB, and more if it's indented.
+  router.with(http.Options { max_body: 32 << 20, cpu: 5s }, group => {
+    group.write("POST /schedules", add_schedule)
+  })
+}
 
-data Upload is Json { name: ScheduleName }
-data Uploaded is Json { id: Text }
+data Uploaded is Json { id: Text, cost: Int }
 
-fn add_schedule(planner: Planner, request: Request, upload: Upload) -> Response {
+fn add_schedule(planner: Planner, request: Request, given: Upload) -> Response {
+  routes = request.compute(() => given.routes())
   database.write(request, planner, (state, tx) => {
     id = tx.new_id()
-    state.schedules.insert(id, Schedule { name: upload.name, uploaded_at: tx.now })
-    Created(Uploaded { id }).respond()
+    cost = state.add_schedule(id, given.name, given.period(), routes, tx.now)
+    Created(Uploaded { id, cost }).respond()
   })
 }

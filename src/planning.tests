@@ -1,13 +1,72 @@
 import server/scenarios { anonymous, stored_rows }
-import ./scenes { admin, sign_up, with_server }
+import ./scenes { admin, appoint, monday, monday_cost, with_server }
 
 with scenarios
 
-test "only a planner uploads a schedule" {
+test "only a planner uploads a schedule, which the service prices" {
   with_server(() => {
-    expect anonymous().post("/schedules", `{"name":"March"}`).status() == 401
-    expect sign_up("ravi").post("/schedules", `{"name":"March"}`).status() == 403
-    expect admin().post("/schedules", `{"name":"March"}`).status() == 201
-    expect stored_rows("schedules").size == 1
+    expect anonymous().post("/schedules", monday()).status() == 401
+    expect appoint("ravi", "solver").post("/schedules", monday()).status() == 403
+    uploaded = appoint("priya", "planner").post("/schedules", monday())
+    expect uploaded.status() == 201 and uploaded.int_at("cost") == monday_cost
+    expect stored_rows("schedules").size == 1 and stored_rows("assignments").size == 3
+  })
+}
+
+test "a schedule that isn't workable is refused, with the reason" {
+  with_server(() => {
+    planner = admin()
+    for (right, wrong, code, message) in [
+      (`"XY301"`, `"XY101"`, "repeated", "The flight XY101 is listed twice."),
+      (`"VT-CCC"`, `"VT-AAA"`, "repeated", "The aircraft VT-AAA is listed twice."),
+      (`"name": "A321"`, `"name": "A320"`, "repeated", "The type A320 is listed twice."),
+      (`"type": "A321"`, `"type": "B737"`, "unknown_type", "There's no type B737."),
+      (
+        `"first_day": "2027-03-01"`,
+        `"first_day": "2027-02-28"`,
+        "outside_period",
+        "XY101 doesn't depart on one of the schedule's days.",
+      ),
+      (
+        `"starts_at": "MAA"`,
+        `"starts_at": "GOI"`,
+        "wrong_airport",
+        "VT-CCC would be at GOI, where XY301 doesn't depart from.",
+      ),
+      (
+        `"turnaround_minutes": 45`,
+        `"turnaround_minutes": 61`,
+        "too_soon",
+        "VT-BBB would be ready for XY202 1 min too late.",
+      ),
+      (
+        `"days": 1`,
+        `"days": 2`,
+        "maintenance_overdue",
+        "VT-BBB needs maintenance by the night that begins at 2027-03-02T22:00:00+05:30.",
+      ),
+    ] {
+      reply = planner.post("/schedules", monday().replace(right, wrong))
+      expect reply.status() == 422 and reply.text_at("error") == code
+      expect reply.text_at("message") == message
+    }
+
+    expect stored_rows("schedules").is_empty()
+  })
+}
+
+test "a value that's out of range is refused, with its place" {
+  with_server(() => {
+    planner = admin()
+    for (right, wrong, field) in [
+      (`"fare": 5500`, `"fare": -1`, "aircraft[2].flights[0].fare"),
+      (`"to": "CCU"`, `"to": "ccu"`, "aircraft[2].flights[0].to"),
+      ("T09:20:00", "T07:00:00", "aircraft[2].flights[0]"),
+      ("T09:20:00", "T09:20:30", "aircraft[2].flights[0].arrives"),
+      (`"days": 1`, `"days": 63`, "days"),
+    ] {
+      reply = planner.post("/schedules", monday().replace(right, wrong))
+      expect reply.status() == 400 and reply.text_at("field") == field
+    }
   })
 }

@@ -25,3 +25,12 @@ pub fn appoint(name: Str, role: Str) -> TestClient {
   expect give_role(admin(), name, role).status() == 200
   client
 }
+
+const example: [u8] = embed "../examples/monday.json"
+
+// The README's schedule. VT-AAA and VT-BBB meet at DEL, and VT-CCC meets neither.
+pub fn monday() -> Text { example.utf8_lossy() }
+
+// By hand: VT-AAA has 820,000 of flying and 420,000 of lost fares. VT-BBB has 1,370,000 of flying
+// and 25,000 for a night away, and VT-CCC has 470,000 and 20,000.
+pub const monday_cost = 3_125_000

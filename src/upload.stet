@@ -1,0 +1,114 @@
+// Turns what a planner uploads into a plan, or refuses it.
+import json { Json }
+import ./calendar { Days, FirstDay, Period, Time }
+import ./fleet { Aircraft, AircraftType, Airport, Code, Flight, Nights, Tail }
+import ./refusals { refuse }
+import ./route { Route }
+import ./state { ScheduleName }
+
+pub const max_aircraft = 1_000
+pub const max_flights = 50_000
+
+pub data UploadedAircraft {
+  tail: Tail,
+  type_name: Code,
+  starts_at: Airport,
+  ready: Time? = none,  // If it's later than the schedule's start.
+  nights_away: Nights = 0,
+  flights: List<Flight>,
+}
+
+pub UploadedAircraft is Json { type_name as "type" }
+
+pub type Types = List<AircraftType>
+  where it.size <= max_aircraft, "can't have more than 1,000 types"
+
+pub type Fleet = List<UploadedAircraft>
+  where 1 <= it.size <= max_aircraft, "must have 1 to 1,000 aircraft"
+
+pub data Upload {
+  name: ScheduleName,
+  first_day: FirstDay,
+  days: Days,
+  types: Types,
+  aircraft: Fleet,
+}
+
+pub Upload is Json
+
+pub fn Upload.period(self) -> Period { Period { first_day: @first_day, days: @days } }
+
+// Returns each aircraft's route, in the upload's order.
+pub fn Upload.routes(self) -> List<Route> {
+  claim if succeeds { are_distinct(flight_ids(@aircraft)) }
+  claim if succeeds {
+    result.size == @aircraft.size and every index in 0..result.size {
+      result[index].aircraft.tail == @aircraft[index].tail
+        and result[index].flights == @aircraft[index].flights
+    }
+  }
+
+  ids = flight_ids(@aircraft)
+  if ids.size > max_flights {
+    fail refuse(422, "too_many_flights", "A schedule can't have more than 50,000 flights.")
+  }
+
+  refuse_repeats(ids, "flight")
+  refuse_repeats(@aircraft.map(given => given.tail), "aircraft")
+  refuse_repeats(@types.map(model => model.name), "type")
+
+  var routes = List<Route>()
+  for given in @aircraft { routes.push(@route_of(given)) }
+
+  routes
+}
+
+fn Upload.route_of(self, given: UploadedAircraft) -> Route {
+  period = @period()
+  model = @types.first_where(model => model.name == given.type_name)
+    else fail refuse(422, "unknown_type", `There's no type {type}.`, [("type", given.type_name)])
+  if given.flights.first_where(flight => not period.has(flight.departs)) is some(stray) {
+    fail refuse(422, "outside_period", `{flight} doesn't depart on one of the schedule's days.`, [
+      ("flight", stray.id),
+    ])
+  }
+
+  aircraft = Aircraft {
+    tail: given.tail,
+    model,
+    starts_at: given.starts_at,
+    ready: given.ready else period.start(),
+    nights_away: given.nights_away,
+  }
+
+  Route(aircraft, given.flights, period) catch problem { fail refusals.unworkable(problem, period) }
+}
+
+fn flight_ids(fleet: [UploadedAircraft]) -> List<Code> {
+  fleet.flat_map(given => given.flights.map(flight => flight.id))
+}
+
+spec fn are_distinct(codes: [Code]) -> Bool {
+  every later in 0..codes.size {
+    every earlier in 0..later { codes[earlier] != codes[later] }
+  }
+}
+
+fn refuse_repeats(codes: [Code], kind: Str) {
+  claim if succeeds { are_distinct(codes) }
+
+  var seen = Set<Text>()
+  for index, code in codes {
+    invariant are_distinct(codes[..index])
+    invariant every earlier in 0..index { seen.has(codes[earlier]) }
+
+    if seen.has(code) {
+      fail refuse(422, "repeated", `The {kind} {code} is listed twice.`, [
+        ("kind", kind),
+        ("code", code),
+      ])
+    }
+
+    seen.add(code)
+  }
+}
