@@ -13,11 +13,13 @@ import ./accounts
 import ./planning
 import ./refusals
 import ./roles { Role }
+import ./solving
 import ./state { database }
 
 fn add_routes(edit router: http.Router<Text>) {
   accounts.add_routes(edit router)
   planning.add_routes(edit router)
+  solving.add_routes(edit router)
   router.health("/healthz", () => true)
 }
 

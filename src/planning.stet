@@ -1,15 +1,19 @@
 // The planners' routes.
+import error
 import json { Json }
+import time
 import server/http { Created, Reply, Request, Response }
 import server/verbs { Verbs }
 import ./roles { Planner }
 import ./state { database }
 import ./upload { Upload }
+import ./views { RouteView }
 
 pub fn add_routes(edit router: http.Router<Text>) {
   // The largest schedule takes about 10 MB, and more if it's indented.
   router.with(http.Options { max_body: 32 << 20, cpu: 5s }, group => {
     group.write("POST /schedules", add_schedule)
+    group.read("GET /schedules/:id", show_plan)
   })
 }
 
@@ -21,5 +25,34 @@ fn add_schedule(planner: Planner, request: Request, given: Upload) -> Response {
     id = tx.new_id()
     cost = state.add_schedule(id, given.name, given.period(), routes, tx.now)
     Created(Uploaded { id, cost }).respond()
+  })
+}
+
+data Plan is Json {
+  id: Text,
+  name: Text,
+  first_day: time.Date,
+  days: Int,
+  uploaded_at: Moment,
+  uploaded_cost: Int,
+  cost: Int,
+  routes: List<RouteView>,
+}
+
+fn show_plan(_: Planner, request: Request, id: Str) -> Plan {
+  database.read(request, state => {
+    schedule = error.found(state.schedules.get(id))
+    routes =
+      state.assignments.all().under(id).values().map(assignment => views.of_route(assignment.route))
+    Plan {
+      id,
+      name: schedule.name,
+      first_day: schedule.period.first_day,
+      days: schedule.period.days,
+      uploaded_at: schedule.uploaded_at,
+      uploaded_cost: schedule.uploaded_cost,
+      cost: views.total_cost(routes),
+      routes,
+    }
   })
 }

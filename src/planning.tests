@@ -1,5 +1,5 @@
-import server/scenarios { anonymous, stored_rows }
-import ./scenes { admin, appoint, monday, monday_cost, with_server }
+import server/scenarios { anonymous, kill, start, stored_rows }
+import ./scenes { admin, appoint, monday, monday_cost, upload, with_server }
 
 with scenarios
 
@@ -68,5 +68,23 @@ test "a value that's out of range is refused, with its place" {
       reply = planner.post("/schedules", monday().replace(right, wrong))
       expect reply.status() == 400 and reply.text_at("field") == field
     }
+  })
+}
+
+test "a planner sees the whole plan with its costs, even after a crash" {
+  with_server(() => {
+    planner = admin()
+    path = upload(planner, monday())
+    kill()
+    start([])
+
+    plan = planner.get(path)
+    expect plan.int_at("cost") == monday_cost and plan.int_at("routes.size") == 3
+    expect plan.text_at("routes.0.aircraft.tail") == "VT-AAA"
+    expect plan.text_at("routes.0.flights.1.departs") == "2027-03-01T09:00:00+05:30"
+    expect plan.json_at("routes.0.cost")
+      == `{"total":1240000,"flying":820000,"lost_fares":420000,"nights_away":0}`
+    expect planner.get("/schedules/unknown").status() == 404
+    expect appoint("ravi", "solver").get(path).status() == 403
   })
 }

@@ -1,6 +1,7 @@
 // Who may do what. Each role includes the ones before it.
 import json { Json }
 import server/http
+import server/verbs
 
 // The ranks are saved with the accounts, so they can't be renumbered.
 pub table Role | rank: Int {
@@ -18,3 +19,4 @@ pub fn Role.of_rank(rank: Int) -> Role {
 
 // A route's first parameter says who may call it. main.stet makes planners the staff.
 pub type Planner = http.Staff<Text>
+pub type Solver = verbs.HasRole<Text, 1>

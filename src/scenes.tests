@@ -34,3 +34,8 @@ pub fn monday() -> Text { example.utf8_lossy() }
 // By hand: VT-AAA has 820,000 of flying and 420,000 of lost fares. VT-BBB has 1,370,000 of flying
 // and 25,000 for a night away, and VT-CCC has 470,000 and 20,000.
 pub const monday_cost = 3_125_000
+
+// Returns the new schedule's path.
+pub fn upload(planner: TestClient, schedule: Str) -> Text {
+  "/schedules/{planner.post("/schedules", schedule).text_at("id")}"
+}
