@@ -2,6 +2,7 @@
 import time
 import ./calendar { Period, Time }
 import ./fleet { Aircraft, AircraftType, Flight }
+import ./route { Route }
 
 pub fn march(days: Int) -> Period {
   Period { first_day: time.Date { year: 2027, month: 3, day: 1 }, days }
@@ -33,4 +34,9 @@ pub fn a320() -> AircraftType {
 
 pub fn aircraft(tail: Str, starts_at: Str, model: AircraftType = a320()) -> Aircraft {
   Aircraft { tail, model, starts_at, ready: at(0), nights_away: 0 }
+}
+
+// A route for the first of March, from where its first flight departs.
+pub fn flying(tail: Str, flights: [Flight], model: AircraftType = a320()) -> Route {
+  Route(aircraft(tail, flights[0].from, model), flights, march(1))
 }

@@ -1,0 +1,69 @@
+// Which routes meet. Flights can only pass between aircraft that are linked by meetings.
+import ./connections { can_depart, never_flies_two_at_once }
+import ./route { Route }
+import ./stays { Stay, stay_before }
+
+fn stay(route: Route, index: Int) -> Stay {
+  require 0 <= index <= route.flights.size
+
+  stay_before(route.aircraft, route.flights, index)
+}
+
+// In these two stays, the aircraft are at one airport at the same time, and at least one of them
+// has a flight still to come, which the other might take.
+spec fn meet_in(a: Route, i: Int, b: Route, j: Int) -> Bool {
+  0 <= i <= a.flights.size
+    and 0 <= j <= b.flights.size
+    and (i < a.flights.size or j < b.flights.size)
+    and stay(a, i).airport == stay(b, j).airport
+    and stay(a, i).span.from <= stay(b, j).span.until
+    and stay(b, j).span.from <= stay(a, i).span.until
+}
+
+pub spec fn ever_meet(a: Route, b: Route) -> Bool {
+  any i in 0..=a.flights.size {
+    any j in 0..=b.flights.size { meet_in(a, i, b, j) }
+  }
+}
+
+// Follows both aircraft through time, always moving on with the one that departs first.
+pub fn meet(a: Route, b: Route) -> Bool {
+  claim result == ever_meet(a, b)
+
+  var i = 0, j = 0
+  while i < a.flights.size or j < b.flights.size {
+    invariant 0 <= i <= a.flights.size and 0 <= j <= b.flights.size
+    invariant every x in 0..=a.flights.size {
+      every y in 0..=b.flights.size {
+        if x < i or y < j { not meet_in(a, x, b, y) }
+      }
+    }
+
+    (here, there) = (stay(a, i), stay(b, j))
+    if here.span.minutes_shared(there.span) >= 0 and here.airport == there.airport {
+      prove meet_in(a, i, b, j)
+      return true
+    }
+
+    proof later_stays_begin_later(a, i)
+    proof later_stays_begin_later(b, j)
+    if here.span.until <= there.span.until { i += 1 } else { j += 1 }
+  }
+
+  false
+}
+
+proof fn later_stays_begin_later(route: Route, index: Int) {
+  require 0 <= index <= route.flights.size
+  claim stay(route, index).span.from <= stay(route, index).span.until
+  claim every later in (index + 1)..=route.flights.size {
+    stay(route, index).span.until < stay(route, later).span.from
+  }
+
+  if index < route.flights.size { prove can_depart(route.aircraft, route.flights, index) }
+  prove every later in (index + 1)..route.flights.size {
+    route.flights[index].arrives.minute <= route.flights[later].departs.minute
+  } by {
+    never_flies_two_at_once(route.aircraft, route.flights, index, later)
+  }
+}
