@@ -1,5 +1,5 @@
 import server/scenarios { anonymous, kill, start, stored_rows }
-import ./scenes { admin, appoint, monday, monday_cost, upload, with_server }
+import ./scenes { uploaded_path, admin, appoint, monday, monday_cost, with_server }
 
 with scenarios
 
@@ -74,7 +74,7 @@ test "a value that's out of range is refused, with its place" {
 test "a planner sees the whole plan with its costs, even after a crash" {
   with_server(() => {
     planner = admin()
-    path = upload(planner, monday())
+    path = uploaded_path(planner, monday())
     kill()
     start([])
 

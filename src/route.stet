@@ -16,7 +16,10 @@ pub type Route {
   pub readonly flights: List<Flight>,
   pub readonly period: Period,
 }
-  claim is_workable(@aircraft, @flights, @period)
+  // Together these are `is_workable`. They call the code that's proved equal to it, since a type's
+  // claims are also run on each row that's loaded.
+  claim first_miss(@aircraft, @flights) is none
+  claim first_overdue_night(@aircraft, @flights, @period) is none
 
 pub Route is store.Row, Equal
 

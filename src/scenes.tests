@@ -2,6 +2,8 @@
 import json
 import server/scenarios { Reply, TestClient, anonymous, as_user }
 import ./main
+import ./samples
+import ./upload { Upload, UploadedAircraft }
 
 pub fn with_server(scene: fn()) {
   scenarios.run(main.main, settings: ["ADMIN_NAME=asha", "ADMIN_PASSWORD=asha password"], scene)
@@ -36,6 +38,31 @@ pub fn monday() -> Text { example.utf8_lossy() }
 pub const monday_cost = 3_125_000
 
 // Returns the new schedule's path.
-pub fn upload(planner: TestClient, schedule: Str) -> Text {
+pub fn uploaded_path(planner: TestClient, schedule: Str) -> Text {
   "/schedules/{planner.post("/schedules", schedule).text_at("id")}"
+}
+
+// The tails in a claim or a plan, in alphabetical order.
+pub fn tails_in(reply: Reply) -> List<Text> {
+  List
+    .filled_by(reply.int_at("routes.size"), index => reply.text_at("routes.{index}.aircraft.tail"))
+    .sorted()
+}
+
+// A day on which this many aircraft all leave Delhi, so each meets every other.
+pub fn hub(count: Int) -> Text {
+  aircraft = List.filled_by(count, index => UploadedAircraft {
+    tail: "VT-{index}",
+    type_name: "A320",
+    starts_at: "DEL",
+    flights: [samples.flight("F{index}", "DEL", "BOM", 600, 800)],
+  })
+
+  json.encode(Upload {
+    name: "Hub",
+    first_day: samples.march(1).first_day,
+    days: 1,
+    types: [samples.a320()],
+    aircraft,
+  })
 }

@@ -1,13 +1,21 @@
 // The solvers' routes. Planners may use them too.
+import error
 import json { Json }
+import random
 import time
-import server/http { Request }
+import server/http { Created, Reply, Request, Response }
 import server/verbs { Verbs }
+import ./claiming
+import ./grouping { GroupSize }
 import ./paging
 import ./roles { Solver }
-import ./state { database }
+import ./state { database, Portion, State }
+import ./views { RouteView }
 
-pub fn add_routes(edit router: http.Router<Text>) { router.read("GET /schedules", list_schedules) }
+pub fn add_routes(edit router: http.Router<Text>) {
+  router.read("GET /schedules", list_schedules)
+  router.write("POST /schedules/:id/claims", claim_aircraft)
+}
 
 data ScheduleEntry is Json { id: Text, name: Text, first_day: time.Date, days: Int }
 data SchedulePage is Json { schedules: List<ScheduleEntry>, next: Text? }
@@ -21,5 +29,46 @@ fn list_schedules(_: Solver, request: Request, wanted: paging.Wanted) -> Schedul
     })
 
     SchedulePage { schedules: page.items, next: page.next }
+  })
+}
+
+type HoldMinutes = Int where 1 <= it <= 8 * 60
+data NewClaim is Json { size: GroupSize = 4, hold_minutes: HoldMinutes = 30 }
+
+data ClaimView is Json {
+  id: Text,
+  schedule: Text,
+  held_until: Moment,
+  first_day: time.Date,
+  days: Int,
+  cost: Int,
+  routes: List<RouteView>,
+}
+
+fn view_claim(state: State, id: Str, portion: Portion) -> ClaimView {
+  current = claiming.unchanged_routes(state, portion)
+  routes = current.map(route => views.of_route(route))
+  ClaimView {
+    id,
+    schedule: portion.schedule,
+    held_until: portion.held_until,
+    first_day: current[0].period.first_day,
+    days: current[0].period.days,
+    cost: views.total_cost(routes),
+    routes,
+  }
+}
+
+// The group is chosen inside the change, so that solvers who ask together get separate ones.
+fn claim_aircraft(solver: Solver, request: Request, id: Str, wanted: NewClaim) -> Response {
+  database.write(request, solver.caller, (state, tx) => {
+    if not state.schedules.has(id) { fail error.not_found() }
+    var rng = random.new(Random.below(1 << 62))
+    aircraft = claiming.choose_free(state, id, wanted.size, tx.now, edit rng)
+    held_until = tx.now + 1m * wanted.hold_minutes
+    portion = Portion { schedule: id, solver: tx.user_id, aircraft, held_until }
+    claim_id = tx.new_id()
+    claiming.open(edit state, claim_id, portion)
+    Created(view_claim(state, claim_id, portion)).respond()
   })
 }

@@ -2,19 +2,46 @@
 import server/saved_state { Tx }
 import server/store
 import ./calendar { Period }
+import ./fleet { Tail }
 import ./roles { Role }
 import ./route { Route }
+import ./track_record { Outcome, TrackRecord }
 
 pub type ScheduleName = Text where 1 <= it.char_count() <= 200
 
 pub data Schedule { name: ScheduleName, period: Period, uploaded_at: Moment, uploaded_cost: Int }
 
-// One aircraft's part of a plan.
-pub data Assignment { route: Route }
+// One aircraft's part of a plan. `version` goes up by one whenever its flights change.
+pub data Assignment { route: Route, version: Int = 0 }
+
+pub data Claimed { tail: Tail, version: Int }
+
+// The aircraft that a solver has claimed. Once `held_until` has come, others may claim them too.
+pub data Portion { schedule: Text, solver: Text, aircraft: List<Claimed>, held_until: Moment }
+
+pub fn Portion.tails(self) -> List<Tail> { @aircraft.map(claimed => claimed.tail) }
+
+// The key of the assignment of the aircraft at `index`.
+pub fn Portion.key(self, index: Int) -> (Text, Text) {
+  require 0 <= index < @aircraft.size
+
+  (@schedule, @aircraft[index].tail)
+}
+
+pub data PortionIndexes { schedule: store.Index<Text>, solver: store.Index<Text> }
+
+pub PortionIndexes is store.Indexes<Text, Portion> {
+  fn add_keys(edit self, _id: Text, portion: Portion) {
+    @schedule.add(portion.schedule)
+    @solver.add(portion.solver)
+  }
+}
 
 pub type State {
   pub schedules: store.Table<Text, Schedule> = store.Table(),
   pub assignments: store.Table<(Text, Text), Assignment> = store.Table(),  // by schedule and tail
+  pub records: store.Table<(Text, Text), TrackRecord> = store.Table(),     // by schedule and tail
+  pub claims: store.Table<Text, Portion, store.InMemory, PortionIndexes> = store.Table(),
 }
 
 pub State is store.Tables
@@ -39,13 +66,26 @@ pub fn State.add_schedule(
   uploaded_cost
 }
 
+// An aircraft has no row until it's first handed out.
+pub fn State.record_of(self, schedule: Str, tail: Str) -> TrackRecord {
+  @records.get((schedule, tail)) else TrackRecord {}
+}
+
+pub fn State.count_outcome(edit self, schedule: Str, outcome: Outcome, group: [Tail]) {
+  for tail in group {
+    var record = @record_of(schedule, tail)
+    record.count(outcome, tail, group)
+    @records.put((schedule, tail), record)
+  }
+}
+
 pub State is saved_state.Stored {
   keeps_members = true
 
   // This runs after every change, whichever route made it. If a rule is broken, nothing is saved.
   fn rules(before: State, after: State, edit tx: Tx) {
     // A new table won't compile until it's listed here.
-    State { schedules, assignments: _ } = after
+    State { schedules, assignments: _, records: _, claims: _ } = after
 
     only_planners = schedules.all_changes(before.schedules, (_, was, now) => {
       (was is not none and now is not none) or tx.role >= Role.planner.rank
