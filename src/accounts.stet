@@ -4,6 +4,7 @@ import json { Json }
 import server/http { Anyone, NoLimit, Request, Response, SignedIn }
 import server/members
 import server/verbs { Verbs }
+import ./claiming
 import ./paging
 import ./roles { Planner, Role }
 import ./state { database }
@@ -49,9 +50,10 @@ data NewRole is Json { role: Role }
 
 // The library lets a caller give roles up to their own, and only to those below them.
 fn set_role(planner: Planner, request: Request, name: Str, new: NewRole) -> Response {
-  database.write(request, planner, (_, tx) => {
+  database.write(request, planner, (state, tx) => {
     member = error.found(tx.members.by_name(name))
     members.set_role(edit tx, member.id, new.role.rank, members.as_staff(planner), database)
+    if new.role is :newcomer { claiming.release_all(edit state, member.id) }
     tx.withhold_stored_responses(member.id)
     http.json_of(200, MemberView { name: member.name, role: new.role })
   })

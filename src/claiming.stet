@@ -1,4 +1,5 @@
 // Handing aircraft out to solvers.
+import error
 import random { Rng }
 import ./grouping { Candidate, GroupSize }
 import ./refusals { refuse }
@@ -87,6 +88,19 @@ pub fn open(edit state: State, id: Str, portion: Portion) {
 
   state.claims.insert(id, portion)
   state.count_outcome(portion.schedule, :tried, portion.tails())
+}
+
+// Someone else's claim gets 404, as if it didn't exist.
+pub fn own_claim(state: State, solver: Str, id: Str) -> Portion {
+  claim if succeeds { result.solver == solver and state.claims.row(id) == result }
+
+  portion = error.found(state.claims.get(id))
+  if portion.solver != solver { fail error.not_found() }
+  portion
+}
+
+pub fn release_all(edit state: State, solver: Str) {
+  for id in state.claims.all_with_key(it => it.solver, solver).keys() { state.claims.remove(id) }
 }
 
 pub spec fn is_unchanged(state: State, portion: Portion, index: Int) -> Bool {

@@ -6,6 +6,7 @@ import time
 import server/http { Created, Reply, Request, Response }
 import server/verbs { Verbs }
 import ./claiming
+import ./fleet { Tail }
 import ./grouping { GroupSize }
 import ./paging
 import ./roles { Solver }
@@ -15,6 +16,9 @@ import ./views { RouteView }
 pub fn add_routes(edit router: http.Router<Text>) {
   router.read("GET /schedules", list_schedules)
   router.write("POST /schedules/:id/claims", claim_aircraft)
+  router.read("GET /claims", list_claims)
+  router.read("GET /claims/:id", show_claim)
+  router.write("DELETE /claims/:id", release_claim)
 }
 
 data ScheduleEntry is Json { id: Text, name: Text, first_day: time.Date, days: Int }
@@ -70,5 +74,37 @@ fn claim_aircraft(solver: Solver, request: Request, id: Str, wanted: NewClaim) -
     claim_id = tx.new_id()
     claiming.open(edit state, claim_id, portion)
     Created(view_claim(state, claim_id, portion)).respond()
+  })
+}
+
+data ClaimEntry is Json { id: Text, schedule: Text, held_until: Moment, aircraft: List<Tail> }
+data OpenClaims is Json { claims: List<ClaimEntry> }
+
+fn list_claims(solver: Solver, request: Request) -> OpenClaims {
+  database.read(request, state => {
+    own = state.claims.all_with_key(it => it.solver, solver.caller.id).to_list()
+    OpenClaims {
+      claims: own.map(((id, portion)) => ClaimEntry {
+        id,
+        schedule: portion.schedule,
+        held_until: portion.held_until,
+        aircraft: portion.tails(),
+      }),
+    }
+  })
+}
+
+fn show_claim(solver: Solver, request: Request, id: Str) -> ClaimView {
+  database.read(
+    request,
+    state => view_claim(state, id, claiming.own_claim(state, solver.caller.id, id)),
+  )
+}
+
+fn release_claim(solver: Solver, request: Request, id: Str) -> Response {
+  database.write(request, solver.caller, (state, tx) => {
+    _ = claiming.own_claim(state, tx.user_id, id)
+    state.claims.remove(id)
+    http.empty(204)
   })
 }

@@ -1,6 +1,8 @@
 import tasks
 import server/scenarios { wait }
-import ./scenes { uploaded_path, admin, appoint, hub, monday, sign_up, tails_in, with_server }
+import ./scenes {
+  uploaded_path, admin, appoint, give_role, hub, monday, sign_up, tails_in, with_server,
+}
 
 with scenarios
 
@@ -61,5 +63,44 @@ test "solvers who ask at the same time get separate aircraft" {
     expect replies.map(reply => reply.status()).sorted() == [201, 201, 201, 409]
     given = replies.filter(reply => reply.status() == 201).flat_map(reply => tails_in(reply))
     expect given.sorted() == ["VT-0", "VT-1", "VT-2", "VT-3", "VT-4", "VT-5"]
+  })
+}
+
+test "only its solver sees or releases a claim, which frees its aircraft" {
+  with_server(() => {
+    claims = "{uploaded_path(admin(), monday())}/claims"
+    (ravi, uday) = (appoint("ravi", "solver"), appoint("uday", "solver"))
+    given = ravi.post(claims, `{}`)
+    path = "/claims/{given.text_at("id")}"
+    expect ravi.get(path).body == given.body
+    expect ravi.get("/claims").text_at("claims.0.id") == given.text_at("id")
+
+    expect uday.get("/claims").int_at("claims.size") == 0
+    expect uday.get(path).status() == 404 and uday.delete(path).status() == 404
+    expect ravi.delete(path).status() == 204
+    expect ravi.get(path).status() == 404
+    expect uday.post(claims, `{}`).status() == 201
+  })
+}
+
+test "a solver who is dismissed holds nothing" {
+  with_server(() => {
+    claims = "{uploaded_path(admin(), monday())}/claims"
+    ravi = appoint("ravi", "solver")
+    path = "/claims/{ravi.post(claims, `{}`).text_at("id")}"
+    expect give_role(admin(), "ravi", "newcomer").status() == 200
+    expect ravi.get(path).status() == 403
+    expect admin().post(claims, `{}`).status() == 201
+  })
+}
+
+test "a solver has at most 50 open claims" {
+  with_server(() => {
+    claims = "{uploaded_path(admin(), hub(102))}/claims"
+    ravi = appoint("ravi", "solver")
+    ids = List.filled_by(50, _ => ravi.post(claims, `{"size":2}`).text_at("id"))
+    expect ravi.post(claims, `{"size":2}`).text_at("error") == "too_many_claims"
+    expect ravi.delete("/claims/{ids[0]}").status() == 204
+    expect ravi.post(claims, `{"size":2}`).status() == 201
   })
 }
