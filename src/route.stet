@@ -44,3 +44,22 @@ pub fn Route.new(take aircraft: Aircraft, take flights: List<Flight>, period: Pe
 }
 
 pub fn Route.cost(self) -> Cost { price(@aircraft, @flights, @period) }
+
+pub spec fn times_flown(routes: [Route], flight: Flight) -> Int {
+  routes.sum(route => route.flights.count_of(flight))
+}
+
+pub spec fn cost_of(route: Route) -> Int { true_cost(route.aircraft, route.flights, route.period) }
+
+pub fn total_cost(routes: [Route]) -> Int {
+  claim result == routes.sum(route => cost_of(route))
+
+  var total = 0
+  for index, route in routes {
+    invariant total == routes[..index].sum(done => cost_of(done))
+
+    total += route.cost().total()
+  }
+
+  total
+}

@@ -4,7 +4,7 @@ import server/store
 import ./calendar { Period }
 import ./fleet { Tail }
 import ./roles { Role }
-import ./route { Route }
+import ./route { Route, total_cost }
 import ./track_record { Outcome, TrackRecord }
 
 pub type ScheduleName = Text where 1 <= it.char_count() <= 200
@@ -57,7 +57,7 @@ pub fn State.add_schedule(
   routes: [Route],
   now: Moment,
 ) -> Int {
-  uploaded_cost = routes.sum(route => route.cost().total())
+  uploaded_cost = total_cost(routes)
   @schedules.insert(id, Schedule { name, period, uploaded_at: now, uploaded_cost })
   for route in routes {
     @assignments.insert((id, route.aircraft.tail), Assignment { route })

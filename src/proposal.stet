@@ -1,0 +1,188 @@
+// Checks and prices a proposal, against the routes that it would replace.
+import json { Json }
+import ./costs { true_cost }
+import ./fleet { Flight, FlightId, Tail }
+import ./refusals { refuse }
+import ./route { cost_of, is_workable, Route, times_flown, total_cost }
+
+// Each aircraft's flights, in the order that it would fly them. A solver sends only ids, so it
+// can't alter a flight or name a price.
+pub data Proposal { routes: Map<Tail, List<FlightId>> }
+pub Proposal is Json
+
+// Returns the flights that each of the current routes would have. An aircraft that the proposal
+// doesn't mention keeps its own.
+pub fn Proposal.flights_for(self, current: [Route]) -> List<List<Flight>> {
+  claim if succeeds { result.size == current.size }
+
+  for tail, _ in @routes {
+    if not current.any(route => route.aircraft.tail == tail) {
+      fail refuse(422, "unclaimed_aircraft", `{aircraft} isn't in this claim.`, [
+        ("aircraft", tail),
+      ])
+    }
+  }
+
+  known = Map.of(current.flat_map(route => route.flights), flight => (flight.id, flight))
+  var proposed = List<List<Flight>>()
+  for route in current {
+    proposed.push(match @routes.get(route.aircraft.tail) {
+      some(ids) => look_up(ids, known)
+      none => route.flights
+    })
+  }
+
+  proposed
+}
+
+fn look_up(ids: [FlightId], known: Map<FlightId, Flight>) -> List<Flight> {
+  ids.map(
+    id => known.get(id)
+      else fail refuse(422, "unclaimed_flight", `{flight} isn't in this claim.`, [("flight", id)])
+  )
+}
+
+spec fn keeps_every_flight(current: [Route], proposed: [List<Flight>]) -> Bool {
+  every flight: Flight {
+    proposed.sum(flights => flights.count_of(flight)) == times_flown(current, flight)
+  }
+}
+
+spec fn is_improvement(current: [Route], proposed: [List<Flight>]) -> Bool {
+  require proposed.size == current.size
+
+  keeps_every_flight(current, proposed)
+    and (every i in 0..current.size {
+      is_workable(current[i].aircraft, proposed[i], current[i].period)
+    })
+    and range_list(0, current.size)
+        .sum(i => true_cost(current[i].aircraft, proposed[i], current[i].period))
+      < current.sum(route => cost_of(route))
+}
+
+// `routes` are in the same order as the ones that they replace.
+pub data Improvement { routes: List<Route>, saving: Int }
+
+pub fn judge(current: [Route], proposed: [List<Flight>]) -> Improvement {
+  require proposed.size == current.size
+
+  // Every real improvement is accepted, and nothing else is.
+  claim succeeds == is_improvement(current, proposed)
+  claim if succeeds {
+    are_rerouted(current, proposed, result.routes) and result.routes.size == current.size
+  }
+
+  claim if succeeds {
+    every flight: Flight {
+      times_flown(result.routes, flight) == times_flown(current, flight)
+    }
+  }
+
+  claim if succeeds {
+    result.saving > 0
+      and result.saving
+        == current.sum(route => cost_of(route)) - result.routes.sum(route => cost_of(route))
+  }
+
+  check_coverage(current, proposed)
+  routes = reroute(current, proposed)
+  (before, after) = (total_cost(current), total_cost(routes))
+  if after >= before {
+    fail refuse(
+      422,
+      "no_saving",
+      `This would cost {proposed_cost} rupees, and these aircraft now cost {current_cost}.`,
+      [("proposed_cost", "{after}"), ("current_cost", "{before}")],
+    )
+  }
+
+  Improvement { routes, saving: before - after }
+}
+
+fn check_coverage(current: [Route], proposed: [List<Flight>]) {
+  claim succeeds == keeps_every_flight(current, proposed)
+
+  var surplus = Map<Flight, Int>()
+  for index, flights in proposed {
+    invariant every flight: Flight {
+      (surplus.get(flight) else 0) == proposed[..index].sum(done => done.count_of(flight))
+    }
+
+    count(edit surplus, flights, 1)
+  }
+
+  for index, route in current {
+    invariant every flight: Flight {
+      (surplus.get(flight) else 0)
+        == proposed.sum(flights => flights.count_of(flight)) - times_flown(current[..index], flight)
+    }
+
+    count(edit surplus, route.flights, -1)
+  }
+
+  for flight, extra in surplus {
+    if extra > 0 {
+      fail refuse(422, "flight_repeated", `{flight} would be flown more than once.`, [
+        ("flight", flight.id),
+      ])
+    }
+
+    if extra < 0 {
+      fail refuse(422, "flight_dropped", `{flight} would have no aircraft.`, [
+        ("flight", flight.id),
+      ])
+    }
+  }
+}
+
+fn count(edit counts: Map<Flight, Int>, flights: [Flight], step: Int) {
+  claim every flight: Flight {
+    (counts.get(flight) else 0)
+      == ((old counts).get(flight) else 0) + step * flights.count_of(flight)
+  }
+
+  for index, counted in flights {
+    invariant every flight: Flight {
+      (counts.get(flight) else 0)
+        == ((old counts).get(flight) else 0) + step * flights[..index].count_of(flight)
+    }
+
+    counts[counted] = (counts.get(counted) else 0) + step
+  }
+}
+
+// `routes` give the first so many of the same aircraft their proposed flights.
+pub spec fn are_rerouted(current: [Route], proposed: [List<Flight>], routes: [Route]) -> Bool {
+  routes.size <= current.size and routes.size <= proposed.size and every i in 0..routes.size {
+    routes[i].aircraft == current[i].aircraft
+      and routes[i].period == current[i].period
+      and routes[i].flights == proposed[i]
+  }
+}
+
+fn reroute(current: [Route], proposed: [List<Flight>]) -> List<Route> {
+  require proposed.size == current.size
+  claim succeeds == every i in 0..current.size {
+    is_workable(current[i].aircraft, proposed[i], current[i].period)
+  }
+
+  claim if succeeds {
+    result.size == current.size and are_rerouted(current, proposed, result)
+  }
+
+  var routes = List<Route>()
+  for index, route in current {
+    invariant routes.size == index and are_rerouted(current, proposed, routes)
+    invariant every i in 0..index {
+      is_workable(current[i].aircraft, proposed[i], current[i].period)
+    }
+
+    rerouted = Route(route.aircraft, proposed[index], route.period) catch problem {
+      fail refusals.unworkable(problem, route.period)
+    }
+
+    routes.push(rerouted)
+  }
+
+  routes
+}
