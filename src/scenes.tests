@@ -66,3 +66,13 @@ pub fn hub(count: Int) -> Text {
     aircraft,
   })
 }
+
+// Returns the new claim's path.
+pub fn claimed_path(solver: TestClient, schedule: Str) -> Text {
+  "/claims/{solver.post("{schedule}/claims", `{}`).text_at("id")}"
+}
+
+// This gives Monday's full Mumbai flights to the A321. VT-AAA then costs 640,000, and VT-BBB
+// 1,605,000.
+pub const swap = `{"routes":{"VT-AAA":["XY201","XY202"],"VT-BBB":["XY101","XY102","XY203"]}}`
+pub const swap_saving = 390_000

@@ -8,7 +8,9 @@ import server/verbs { Verbs }
 import ./claiming
 import ./fleet { Tail }
 import ./grouping { GroupSize }
+import ./merging
 import ./paging
+import ./proposal { Proposal }
 import ./roles { Solver }
 import ./state { database, Portion, State }
 import ./views { RouteView }
@@ -19,6 +21,11 @@ pub fn add_routes(edit router: http.Router<Text>) {
   router.read("GET /claims", list_claims)
   router.read("GET /claims/:id", show_claim)
   router.write("DELETE /claims/:id", release_claim)
+
+  // There's room for all of the largest schedule's flights, with the longest ids.
+  router.with(http.Options { max_body: 4 << 20 }, group => {
+    group.write("POST /claims/:id/proposal", propose)
+  })
 }
 
 data ScheduleEntry is Json { id: Text, name: Text, first_day: time.Date, days: Int }
@@ -106,5 +113,21 @@ fn release_claim(solver: Solver, request: Request, id: Str) -> Response {
     _ = claiming.own_claim(state, tx.user_id, id)
     state.claims.remove(id)
     http.empty(204)
+  })
+}
+
+data Accepted is Json { change: Int, saving: Int }
+
+// A refusal saves nothing, so the solver can mend its proposal and send it again.
+fn propose(solver: Solver, request: Request, id: Str, given: Proposal) -> Response {
+  database.write(request, solver.caller, (state, tx) => {
+    portion = claiming.own_claim(state, tx.user_id, id)
+    name = tx.members.get(tx.user_id)?.name else panic("a caller is a member")
+
+    // The claim ends first, so any hold that's left on its aircraft is another claim's.
+    state.claims.remove(id)
+    merged = merging.merge(edit state, portion, given, tx.now)
+    change = merging.record(edit state, portion.schedule, merged, name, tx.now)
+    Created(Accepted { change, saving: merged.saving }).respond()
   })
 }

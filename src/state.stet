@@ -2,14 +2,20 @@
 import server/saved_state { Tx }
 import server/store
 import ./calendar { Period }
-import ./fleet { Tail }
+import ./fleet { FlightId, Tail }
 import ./roles { Role }
 import ./route { Route, total_cost }
 import ./track_record { Outcome, TrackRecord }
 
 pub type ScheduleName = Text where 1 <= it.char_count() <= 200
 
-pub data Schedule { name: ScheduleName, period: Period, uploaded_at: Moment, uploaded_cost: Int }
+pub data Schedule {
+  name: ScheduleName,
+  period: Period,
+  uploaded_at: Moment,
+  uploaded_cost: Int,
+  cost: Int,
+}
 
 // One aircraft's part of a plan. `version` goes up by one whenever its flights change.
 pub data Assignment { route: Route, version: Int = 0 }
@@ -18,6 +24,9 @@ pub data Claimed { tail: Tail, version: Int }
 
 // The aircraft that a solver has claimed. Once `held_until` has come, others may claim them too.
 pub data Portion { schedule: Text, solver: Text, aircraft: List<Claimed>, held_until: Moment }
+  where every later in 0..@aircraft.size {
+    every earlier in 0..later { @aircraft[earlier].tail != @aircraft[later].tail }
+  }
 
 pub fn Portion.tails(self) -> List<Tail> { @aircraft.map(claimed => claimed.tail) }
 
@@ -37,11 +46,28 @@ pub PortionIndexes is store.Indexes<Text, Portion> {
   }
 }
 
+pub data Move { flight: FlightId, from: Tail, to: Tail }
+
+// An accepted proposal. `solver` is a name, and `cost` is the whole plan's cost afterward.
+pub data Change { at: Moment, solver: Text, saving: Int, cost: Int, moves: List<Move> }
+
+// The aircraft whose flights it changed.
+pub fn Change.tails(self) -> List<Tail> {
+  var tails = List<Tail>()
+  for move in @moves {
+    tails.push_unique(move.from)
+    tails.push_unique(move.to)
+  }
+
+  tails.sorted()
+}
+
 pub type State {
   pub schedules: store.Table<Text, Schedule> = store.Table(),
   pub assignments: store.Table<(Text, Text), Assignment> = store.Table(),  // by schedule and tail
   pub records: store.Table<(Text, Text), TrackRecord> = store.Table(),     // by schedule and tail
   pub claims: store.Table<Text, Portion, store.InMemory, PortionIndexes> = store.Table(),
+  pub changes: store.Table<(Text, Int), Change> = store.Table(),  // by schedule and number, from 1
 }
 
 pub State is store.Tables
@@ -58,7 +84,14 @@ pub fn State.add_schedule(
   now: Moment,
 ) -> Int {
   uploaded_cost = total_cost(routes)
-  @schedules.insert(id, Schedule { name, period, uploaded_at: now, uploaded_cost })
+  @schedules.insert(id, Schedule {
+    name,
+    period,
+    uploaded_at: now,
+    uploaded_cost,
+    cost: uploaded_cost,
+  })
+
   for route in routes {
     @assignments.insert((id, route.aircraft.tail), Assignment { route })
   }
@@ -85,7 +118,7 @@ pub State is saved_state.Stored {
   // This runs after every change, whichever route made it. If a rule is broken, nothing is saved.
   fn rules(before: State, after: State, edit tx: Tx) {
     // A new table won't compile until it's listed here.
-    State { schedules, assignments: _, records: _, claims: _ } = after
+    State { schedules, assignments: _, records: _, claims: _, changes: _ } = after
 
     only_planners = schedules.all_changes(before.schedules, (_, was, now) => {
       (was is not none and now is not none) or tx.role >= Role.planner.rank

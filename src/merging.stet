@@ -1,0 +1,126 @@
+// Merges an improvement into a schedule's plan, and records it.
+import ./claiming { are_current, held_tails, holds, is_unchanged, unchanged_routes }
+import ./fleet { Flight, Tail }
+import ./proposal { judge, Proposal }
+import ./refusals { refuse }
+import ./route { cost_of, Route, times_flown }
+import ./state { Assignment, Change, Move, Portion, State }
+
+pub data Merged { saving: Int, moves: List<Move> }
+
+pub fn merge(edit state: State, portion: Portion, given: Proposal, now: Moment) -> Merged {
+  // Over all that's stored, each flight is flown as often as before, and the cost falls by the
+  // saving.
+  claim if succeeds {
+    every flight: Flight {
+      state.assignments.sum_change(old state.assignments, row => row.route.flights.count_of(flight))
+        == 0
+    }
+  }
+
+  claim if succeeds {
+    result.saving > 0
+      and state.assignments.sum_change(old state.assignments, row => cost_of(row.route))
+        == -result.saving
+  }
+
+  // None of the aircraft had changed since the claim, and no claim was holding one.
+  claim if succeeds {
+    every index in 0..portion.aircraft.size { is_unchanged(old state, portion, index) }
+  }
+
+  claim if succeeds {
+    every claimed in portion.aircraft {
+      every id: Text {
+        not holds(old state, id, portion.schedule, claimed.tail, now)
+      }
+    }
+  }
+
+  current = unchanged_routes(state, portion)
+  refuse_if_held(state, portion, now)
+  improvement = judge(current, given.flights_for(current))
+  replace_routes(edit state, portion, current, improvement.routes)
+  Merged { saving: improvement.saving, moves: moves_between(current, improvement.routes) }
+}
+
+fn refuse_if_held(state: State, portion: Portion, now: Moment) {
+  held = held_tails(state, portion.schedule, now)
+  if portion.aircraft.first_where(claimed => held.has(claimed.tail)) is some(taken) {
+    fail refuse(
+      409,
+      "aircraft_held",
+      `This claim's time ran out, and another claim now holds {aircraft}.`,
+      [("aircraft", taken.tail)],
+    )
+  }
+}
+
+// An aircraft that keeps its flights keeps its version, so other claims on it stay good.
+fn replace_routes(edit state: State, portion: Portion, current: [Route], better: [Route]) {
+  require current.size == portion.aircraft.size and better.size == current.size
+  proved require are_current(state, portion, current)
+  claim every flight: Flight {
+    state.assignments.sum_change(old state.assignments, row => row.route.flights.count_of(flight))
+      == times_flown(better, flight) - times_flown(current, flight)
+  }
+
+  claim state.assignments.sum_change(old state.assignments, row => cost_of(row.route))
+    == better.sum(route => cost_of(route)) - current.sum(route => cost_of(route))
+
+  for index, route in better {
+    invariant every later in index..current.size {
+      state.assignments.row(portion.key(later)) is some(row) and row.route == current[later]
+    }
+
+    invariant every flight: Flight {
+      state.assignments.sum_change(old state.assignments, row => row.route.flights.count_of(flight))
+        == times_flown(better[..index], flight) - times_flown(current[..index], flight)
+    }
+
+    invariant state.assignments.sum_change(old state.assignments, row => cost_of(row.route))
+      == better[..index].sum(done => cost_of(done)) - current[..index].sum(done => cost_of(done))
+
+    if route != current[index] {
+      version = portion.aircraft[index].version + 1
+      state.assignments.put(portion.key(index), Assignment { route, version })
+    }
+  }
+}
+
+fn moves_between(before: [Route], after: [Route]) -> List<Move> {
+  var flown_by = Map<Text, Tail>(), moves = List<Move>()
+  for route in before {
+    for flight in route.flights { flown_by[flight.id] = route.aircraft.tail }
+  }
+
+  for route in after {
+    for flight in route.flights {
+      from = flown_by.get(flight.id) else panic("an improvement has the same flights")
+      to = route.aircraft.tail
+      if from != to { moves.push(Move { flight: flight.id, from, to }) }
+    }
+  }
+
+  moves
+}
+
+// Adds a merge to the schedule's history, and credits the aircraft that took part in it. Returns
+// the change's number.
+pub fn record(edit state: State, id: Str, merged: Merged, solver: Str, now: Moment) -> Int {
+  var schedule = state.schedules.get(id) else panic("a claim is removed along with its schedule")
+  schedule.cost -= merged.saving
+  number = state.changes.count_under(id) + 1
+  change = Change {
+    at: now,
+    solver,
+    saving: merged.saving,
+    cost: schedule.cost,
+    moves: merged.moves,
+  }
+
+  state.count_outcome(id, :won, change.tails())
+  state.changes.insert((id, number), change)
+  state.schedules.put(id, schedule)
+  number
+}
