@@ -4,8 +4,10 @@ import json { Json }
 import time
 import server/http { Created, Reply, Request, Response }
 import server/verbs { Verbs }
+import ./fleet { Tail }
+import ./paging
 import ./roles { Planner }
-import ./state { database }
+import ./state { Change, database, Move }
 import ./upload { Upload }
 import ./views { RouteView }
 
@@ -15,6 +17,8 @@ pub fn add_routes(edit router: http.Router<Text>) {
     group.write("POST /schedules", add_schedule)
     group.read("GET /schedules/:id", show_plan)
   })
+
+  router.read("GET /schedules/:id/changes", list_changes)
 }
 
 data Uploaded is Json { id: Text, cost: Int }
@@ -54,5 +58,29 @@ fn show_plan(_: Planner, request: Request, id: Str) -> Plan {
       cost: views.total_cost(routes),
       routes,
     }
+  })
+}
+
+data ChangeView is Json {
+  number: Int,
+  at: Moment,
+  solver: Text,
+  saving: Int,
+  cost: Int,
+  aircraft: List<Tail>,
+  moves: List<Move>,
+}
+
+data ChangePage is Json { changes: List<ChangeView>, next: Text? }
+
+fn list_changes(_: Planner, request: Request, id: Str, wanted: paging.Wanted) -> ChangePage {
+  database.read(request, state => {
+    if not state.schedules.has(id) { fail error.not_found() }
+    page = state.changes.all().under(id).page(wanted.from, wanted.limit, ((_, number), change) => {
+      Change { at, solver, saving, cost, moves } = change
+      ChangeView { number, at, solver, saving, cost, aircraft: change.tails(), moves }
+    })
+
+    ChangePage { changes: page.items, next: page.next }
   })
 }

@@ -1,5 +1,7 @@
 import server/scenarios { anonymous, kill, start, stored_rows }
-import ./scenes { uploaded_path, admin, appoint, monday, monday_cost, with_server }
+import ./scenes {
+  uploaded_path, admin, appoint, claimed_path, monday, monday_cost, swap, swap_saving, with_server,
+}
 
 with scenarios
 
@@ -86,5 +88,39 @@ test "a planner sees the whole plan with its costs, even after a crash" {
       == `{"total":1240000,"flying":820000,"lost_fares":420000,"nights_away":0}`
     expect planner.get("/schedules/unknown").status() == 404
     expect appoint("ravi", "solver").get(path).status() == 403
+  })
+}
+
+test "planners see each accepted change, who made it and what it saved" {
+  with_server(() => {
+    (planner, ravi) = (admin(), appoint("ravi", "solver"))
+    other = uploaded_path(planner, monday())
+
+    // With VT-AAA free to stay away, and little demand for XY203, it can take that flight too.
+    schedule = uploaded_path(
+      planner,
+      monday().replace(`"nights_away": 1`, `"nights_away": 0`).replace("225", "100"),
+    )
+    further = `{"routes":{"VT-AAA":["XY201","XY202","XY203"],"VT-BBB":["XY101","XY102"]}}`
+    for routes in [swap, further] {
+      expect ravi.post("{claimed_path(ravi, schedule)}/proposal", routes).status() == 201
+    }
+
+    first = planner.get("{schedule}/changes?limit=1")
+    expect first.int_at("changes.size") == 1 and first.int_at("changes.0.moves.size") == 4
+    expect first.text_at("changes.0.solver") == "ravi"
+    expect first.int_at("changes.0.saving") == swap_saving
+    expect first.json_at("changes.0.aircraft") == `["VT-AAA","VT-BBB"]`
+
+    // That saves 90,000 of flying and 5,000 on the night in Bengaluru.
+    second = planner.get("{schedule}/changes?from={first.text_at("next")}")
+    expect second.int_at("changes.0.number") == 2 and second.int_at("changes.0.saving") == 95_000
+    expect second.json_at("changes.0.moves") == `[{"flight":"XY203","from":"VT-BBB","to":"VT-AAA"}]`
+    expect second.int_at("changes.0.cost") == monday_cost - swap_saving - 95_000
+    expect second.int_at("changes.0.cost") == planner.get(schedule).int_at("cost")
+
+    expect planner.get("{other}/changes").int_at("changes.size") == 0
+    expect planner.get("/schedules/unknown/changes").status() == 404
+    expect ravi.get("{schedule}/changes").status() == 403
   })
 }
