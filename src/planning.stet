@@ -19,6 +19,7 @@ pub fn add_routes(edit router: http.Router<Text>) {
   })
 
   router.read("GET /schedules/:id/changes", list_changes)
+  router.write("DELETE /schedules/:id", remove_schedule)
 }
 
 data Uploaded is Json { id: Text, cost: Int }
@@ -82,5 +83,13 @@ fn list_changes(_: Planner, request: Request, id: Str, wanted: paging.Wanted) ->
     })
 
     ChangePage { changes: page.items, next: page.next }
+  })
+}
+
+fn remove_schedule(planner: Planner, request: Request, id: Str) -> Response {
+  database.write(request, planner, (state, _) => {
+    if not state.schedules.has(id) { fail error.not_found() }
+    state.remove_schedule(id)
+    http.empty(204)
   })
 }

@@ -124,3 +124,23 @@ test "planners see each accepted change, who made it and what it saved" {
     expect ravi.get("{schedule}/changes").status() == 403
   })
 }
+
+test "removing a schedule removes all that goes with it, and nothing of another's" {
+  with_server(() => {
+    (planner, ravi) = (admin(), appoint("ravi", "solver"))
+    schedules = List.filled_by(2, _ => uploaded_path(planner, monday()))
+    claims = schedules.map(schedule => {
+      expect ravi.post("{claimed_path(ravi, schedule)}/proposal", swap).status() == 201
+      claimed_path(ravi, schedule)
+    })
+
+    expect ravi.delete(schedules[0]).status() == 403
+    expect planner.delete(schedules[0]).status() == 204
+    expect planner.delete(schedules[0]).status() == 404
+    expect ravi.post("{claims[0]}/proposal", swap).status() == 404
+    expect ravi.get(claims[1]).status() == 200
+    expect ["schedules", "assignments", "records", "claims", "changes"].map(
+      name => stored_rows(name).size
+    ) == [1, 3, 2, 1, 1]
+  })
+}

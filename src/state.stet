@@ -99,6 +99,17 @@ pub fn State.add_schedule(
   uploaded_cost
 }
 
+pub fn State.remove_schedule(edit self, id: Str) {
+  // A new table won't compile until it's listed here.
+  State { schedules: _, assignments: _, records: _, claims: _, changes: _ } = self
+
+  @schedules.remove(id)
+  _ = @assignments.remove_range(:under(id))
+  _ = @records.remove_range(:under(id))
+  _ = @changes.remove_range(:under(id))
+  for claim_id in @claims.all_with_key(it => it.schedule, id).keys() { @claims.remove(claim_id) }
+}
+
 // An aircraft has no row until it's first handed out.
 pub fn State.record_of(self, schedule: Str, tail: Str) -> TrackRecord {
   @records.get((schedule, tail)) else TrackRecord {}
