@@ -1,9 +1,9 @@
-// The stored data, and the rules that every change to it follows.
+// The stored data. guards.stet has the rules that every change to it follows.
 import server/saved_state { Tx }
 import server/store
 import ./calendar { Period }
 import ./fleet { FlightId, Tail }
-import ./roles { Role }
+import ./guards
 import ./route { Route, total_cost }
 import ./track_record { Outcome, TrackRecord }
 
@@ -127,14 +127,5 @@ pub State is saved_state.Stored {
   keeps_members = true
 
   // This runs after every change, whichever route made it. If a rule is broken, nothing is saved.
-  fn rules(before: State, after: State, edit tx: Tx) {
-    // A new table won't compile until it's listed here.
-    State { schedules, assignments: _, records: _, claims: _, changes: _ } = after
-
-    only_planners = schedules.all_changes(before.schedules, (_, was, now) => {
-      (was is not none and now is not none) or tx.role >= Role.planner.rank
-    })
-
-    tx.guard_rule("only a planner adds or removes a schedule", only_planners)
-  }
+  fn rules(before: State, after: State, edit tx: Tx) { guards.check(before, after, edit tx) }
 }

@@ -1,0 +1,115 @@
+// These break each rule on purpose. The routes never do, so nothing else would notice if one were
+// weakened.
+import server/saved_state
+import ./fleet { AircraftType }
+import ./merging { Merged }
+import ./route { Route }
+import ./samples { a320, flight, flying, march }
+import ./state { Assignment, Change, Claimed, Portion }
+
+fn full() -> Flight { flight("FULL", "DEL", "BOM", 600, 800, demand: 200) }
+fn empty() -> Flight { flight("EMPTY", "DEL", "BOM", 600, 800) }
+fn small(flights: [Flight]) -> Route { flying("VT-S", flights) }
+
+fn large(flights: [Flight]) -> Route {
+  flying("VT-L", flights, AircraftType { ..a320(), seats: 230 })
+}
+
+const today = Moment.epoch()
+
+// Returns the first rule that this edit breaks, in a plan whose two aircraft have the wrong
+// flights.
+fn broken_rule(make_edit: fn(edit State), role: Role = :solver) -> Text? {
+  var before = State {}
+  _ = before.add_schedule("s", "Test", march(1), [small([full()]), large([empty()])], today)
+  before.changes.insert(("s", 1), Change {
+    at: today,
+    solver: "ravi",
+    saving: 1,
+    cost: 1,
+    moves: [],
+  })
+
+  var after = copy before, tx = saved_state.fake_tx("ravi", today, role.rank)
+  make_edit(edit after)
+  saved_state.run_rules(before, after, edit tx)
+  tx.broken_rule.map(broken => "{broken.text()}")
+}
+
+fn save(edit state: State, routes: [Route], saving: Int, version: Int = 1) {
+  for route in routes {
+    state.assignments.put(("s", route.aircraft.tail), Assignment { route, version })
+  }
+
+  _ = merging.record(edit state, "s", Merged { saving, moves: [] }, "ravi", today)
+}
+
+fn swapped() -> List<Route> { [small([empty()]), large([full()])] }
+
+fn hold(edit state: State, id: Str, held_until: Moment) {
+  aircraft: List<Claimed> = [Claimed { tail: "VT-S", version: 0 }]
+  state.claims.insert(id, Portion { schedule: "s", solver: "uday", aircraft, held_until })
+}
+
+test "a real improvement passes" {
+  expect broken_rule(state => save(edit state, swapped(), 100_000)) is none
+}
+
+test "only a planner removes a schedule" {
+  expect broken_rule(state => state.remove_schedule("s"), :planner) is none
+  expect broken_rule(state => state.remove_schedule("s"))
+    == "only a planner adds or removes a schedule"
+}
+
+test "an aircraft isn't dropped, replaced or changed unnoticed" {
+  rule = "an aircraft only gets new flights, and a new version with them"
+  expect broken_rule(state => state.assignments.remove(("s", "VT-S"))) == rule
+  expect broken_rule(state => save(edit state, [flying("VT-NEW", [full()])], 0)) == rule
+  expect broken_rule(state => save(edit state, [flying("VT-L", [empty()])], 0)) == rule
+  expect broken_rule(state => save(edit state, swapped(), 100_000, version: 0)) == rule
+}
+
+test "a flight isn't lost or altered" {
+  rule = "every flight keeps exactly one aircraft"
+  expect broken_rule(state => save(edit state, [small([empty()])], 100_000)) == rule
+  expect broken_rule(state => save(edit state, [small([Flight { ..full(), fare: 0 }])], 100_000))
+    == rule
+}
+
+test "a change has a saving, which is recorded exactly and for good" {
+  expect broken_rule(state => save(edit state, [small([full()])], 0))
+    == "a plan changes only to get cheaper"
+  rule = "the recorded savings are the real ones"
+  expect broken_rule(state => save(edit state, swapped(), 100_001)) == rule
+  expect broken_rule(state => {
+    _ = state.schedules.update("s", schedule => { schedule.cost = 0 })
+  }) == rule
+
+  expect broken_rule(state => {
+    save(edit state, swapped(), 100_000)
+    state.changes.remove(("s", 2))
+  }) == rule
+
+  expect broken_rule(state => state.changes.remove(("s", 1)))
+    == "an accepted change stays in the history"
+}
+
+test "a hold keeps others off until it lapses" {
+  (held_until, is_held) = each((today + 1ms, true), (today, false))
+  claimed_twice = broken_rule(state => {
+    hold(edit state, "first", held_until)
+    hold(edit state, "second", today + 1h)
+  })
+
+  changed = broken_rule(state => {
+    hold(edit state, "first", held_until)
+    save(edit state, swapped(), 100_000)
+  })
+
+  if is_held {
+    expect claimed_twice == "no two claims hold one aircraft"
+    expect changed == "an aircraft doesn't change while it's held"
+  } else {
+    expect claimed_twice is none and changed is none
+  }
+}
