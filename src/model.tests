@@ -1,0 +1,132 @@
+// A slow, plain version of the rules, for main.tests. It follows each aircraft a minute at a time,
+// and shares only the upload's types with the service.
+import random { Rng }
+import ./calendar { Time }
+import ./fleet { AircraftType, Flight }
+import ./samples { a320, at, march }
+import ./upload { Upload, UploadedAircraft }
+
+const days = 3
+
+fn types() -> List<AircraftType> {
+  [
+    a320(),
+    AircraftType {
+      name: "A321",
+      seats: 230,
+      cost_per_departure: 60_000,
+      cost_per_minute: 3_500,
+      cost_per_night_away: 25_000,
+      turnaround_minutes: 60,
+      maintenance_bases: ["BOM", "BLR"],
+      maintenance_minutes: 420,
+      max_nights_away: 1,
+    },
+  ]
+}
+
+fn clock(time: Time) -> Int { time.minute - at(0).minute }
+
+// Returns none if the aircraft can't fly its flights.
+pub fn model_cost(aircraft: UploadedAircraft) -> Int? {
+  model = types().first_where(each => each.name == aircraft.type_name) else panic("a known type")
+  var cost = 0, airport = copy aircraft.starts_at, free_at = 0
+  var is_at_base = List.filled((days + 2) * 1440, model.maintenance_bases.has(airport))
+  for flight in aircraft.flights {
+    if flight.from != airport or clock(flight.departs) < free_at { return none }
+    airport = flight.to
+    free_at = clock(flight.arrives) + max(model.turnaround_minutes, flight.turnaround_minutes)
+    lands_at_base = model.maintenance_bases.has(airport)
+    for minute in clock(flight.departs)..is_at_base.size {
+      is_at_base[minute] = lands_at_base and minute >= clock(flight.arrives)
+    }
+
+    cost += model.cost_per_departure
+    cost += model.cost_per_minute * (clock(flight.arrives) - clock(flight.departs))
+    cost += flight.fare * max(flight.demand - model.seats, 0)
+  }
+
+  var nights_away: Int = aircraft.nights_away
+  for day in 0..days {
+    var unbroken = 0, longest = 0
+    for minute in (day * 1440 + 22 * 60)..(day * 1440 + 30 * 60) {
+      unbroken = if is_at_base[minute] { unbroken + 1 } else { 0 }
+      longest = max(longest, unbroken)
+    }
+
+    nights_away = if longest >= model.maintenance_minutes { 0 } else { nights_away + 1 }
+    if nights_away > model.max_nights_away { return none }
+    if nights_away > 0 { cost += model.cost_per_night_away }
+  }
+
+  cost
+}
+
+pub fn model_total(fleet: [UploadedAircraft]) -> Int? {
+  var total = 0
+  for aircraft in fleet { total += try model_cost(aircraft) }
+
+  total
+}
+
+// Few airports and times on the half hour make meetings and exact ties common.
+fn random_aircraft(number: Int, edit rng: Rng) -> UploadedAircraft {
+  airports = ["DEL", "BOM", "BLR"]
+  var place = rng.below(3), minute = 30 * rng.below(16), flights = List<Flight>()
+  starts_at = airports[place]
+  while minute < days * 1440 {
+    next = (place + 1 + rng.below(2)) % 3
+    lands = minute + 60 + 30 * rng.below(4)
+    flights.push(Flight {
+      id: "F{number}-{flights.size}",
+      from: airports[place],
+      to: airports[next],
+      departs: Time { minute: at(0).minute + minute },
+      arrives: Time { minute: at(0).minute + lands },
+      demand: 150 + 20 * rng.below(6),
+      fare: 5_000,
+      turnaround_minutes: if rng.chance(0.2) { 90 } else { 0 },
+    })
+
+    place = next
+    minute = lands + 30 * (2 + rng.below(30))
+  }
+
+  type_name = types()[number % 2].name
+  UploadedAircraft { tail: "VT-{number}", type_name, starts_at, nights_away: rng.below(2), flights }
+}
+
+// Six aircraft, each with a workable route.
+pub fn random_schedule(edit rng: Rng) -> Upload {
+  var aircraft = List<UploadedAircraft>()
+  while aircraft.size < 6 {
+    drawn = random_aircraft(aircraft.size, edit rng)
+    if model_cost(drawn) is not none { aircraft.push(drawn) }
+  }
+
+  Upload { name: "Random", first_day: march(days).first_day, days, types: types(), aircraft }
+}
+
+// Has two of the aircraft trade the rest of their routes, usually from the same airport. Now and
+// then it drops or repeats a flight too.
+pub fn rearrange(edit group: List<UploadedAircraft>, edit rng: Rng) {
+  rng.shuffle(edit group)
+  i = rng.below(group[0].flights.size + 1)
+  var given = group[0].flights.split_off(i)
+  fits = group[1].flights.find_where(flight => {
+    given.first() is some(next)
+      and flight.from == next.from
+      and flight.departs.minute > next.departs.minute - 400
+  })
+
+  j = fits else rng.below(group[1].flights.size + 1)
+  var taken = group[1].flights.split_off(j)
+  match rng.below(20) {
+    0 => _ = given.pop()
+    1 => if given.last() is some(last) { taken.push(last) }
+    else => {}
+  }
+
+  group[0].flights.append(taken)
+  group[1].flights.append(given)
+}
