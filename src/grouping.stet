@@ -1,6 +1,6 @@
 // Chooses a few aircraft whose routes meet, favouring those that have led to savings before.
 import random { Rng }
-import ./meeting { ever_meet, meet }
+import ./meeting { ever_meet, meet, meeting_is_mutual }
 import ./route { Route }
 import ./track_record { TrackRecord }
 
@@ -26,7 +26,8 @@ spec fn meets_nobody(candidates: [Candidate], one: Int) -> Bool {
   }
 }
 
-// The group is smaller than `size` if no other candidate meets it.
+// The group is smaller than `size` if no other candidate meets it. This runs while other writers
+// wait, so it compares each pair of routes at most once.
 pub fn choose(candidates: [Candidate], size: GroupSize, edit rng: Rng) -> List<Int>? {
   claim if result is some(group) { 2 <= group.size <= size and is_linked(candidates, group) }
   claim if result is none {
@@ -39,48 +40,70 @@ pub fn choose(candidates: [Candidate], size: GroupSize, edit rng: Rng) -> List<I
     invariant every one in 0..candidates.size { untried.has(one) or meets_nobody(candidates, one) }
 
     first = draw(untried, one => candidates[one].record.overall.promise(), edit rng)
-    group = grow(candidates, first, size, edit rng)
-    if group.size >= 2 { return group }
     untried.retain(one => one != first)
+    group = grow(candidates, first, untried, size, edit rng)
+    if group.size >= 2 { return group }
+    prove every other in candidates {
+      ever_meet(candidates[first].route, other.route)
+        == ever_meet(other.route, candidates[first].route)
+    } by {
+      meeting_is_mutual(candidates[first].route, other.route)
+    }
   }
 
   none
 }
 
-fn grow(candidates: [Candidate], first: Int, size: GroupSize, edit rng: Rng) -> List<Int> {
+// Adds some of `others` to `first`, one at a time.
+fn grow(
+  candidates: [Candidate],
+  first: Int,
+  others: [Int],
+  size: GroupSize,
+  edit rng: Rng,
+) -> List<Int> {
   require 0 <= first < candidates.size
+  proved require every one in others { 0 <= one < candidates.size and one != first }
   claim 1 <= result.size <= size and is_linked(candidates, result)
-  claim if result.size == 1 { meets_nobody(candidates, first) }
+  claim if result.size == 1 {
+    every one in others {
+      not ever_meet(candidates[first].route, candidates[one].route)
+    }
+  }
 
-  var group: List<Int> = [first]
+  var group: List<Int> = [first], neighbours = List<Int>(), strangers = copy others
   while group.size < size {
     invariant 1 <= group.size <= size and group[0] == first and is_linked(candidates, group)
+    invariant if group.size == 1 { strangers == others }
+    invariant every one in strangers { 0 <= one < candidates.size and not group.has(one) }
+    invariant every one in neighbours {
+      0 <= one < candidates.size
+        and not group.has(one)
+        and not strangers.has(one)
+        and any member in group { ever_meet(candidates[member].route, candidates[one].route) }
+    }
 
-    neighbours = neighbours_of(candidates, group)
+    met = met_by(candidates, group[group.size - 1], strangers)
+    strangers.retain(one => not met.has(one))
+    neighbours.extend(met)
     if neighbours.is_empty() { break }
-    group.push(draw(neighbours, one => promise_in(candidates, group, one), edit rng))
+    next = draw(neighbours, one => promise_in(candidates, group, one), edit rng)
+    neighbours.retain(one => one != next)
+    group.push(next)
   }
 
   group
 }
 
-fn neighbours_of(candidates: [Candidate], group: [Int]) -> List<Int> {
-  require every member in group { 0 <= member < candidates.size }
+fn met_by(candidates: [Candidate], member: Int, others: [Int]) -> List<Int> {
+  require 0 <= member < candidates.size
+  proved require every one in others { 0 <= one < candidates.size }
   claim every one: Int {
     result.has(one)
-      == (0 <= one < candidates.size
-        and not group.has(one)
-        and any member in group { ever_meet(candidates[member].route, candidates[one].route) })
+      == (others.has(one) and ever_meet(candidates[member].route, candidates[one].route))
   }
 
-  var neighbours = List<Int>()
-  for one, candidate in candidates {
-    if not group.has(one) and group.any(member => meet(candidates[member].route, candidate.route)) {
-      neighbours.push(one)
-    }
-  }
-
-  neighbours
+  others.filter(one => meet(candidates[member].route, candidates[one].route))
 }
 
 // An aircraft is promising if it has done well in general, and beside these members in particular.

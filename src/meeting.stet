@@ -26,6 +26,12 @@ pub spec fn ever_meet(a: Route, b: Route) -> Bool {
   }
 }
 
+pub proof fn meeting_is_mutual(a: Route, b: Route) {
+  claim ever_meet(a, b) == ever_meet(b, a)
+
+  prove every i: Int, j: Int { meet_in(a, i, b, j) == meet_in(b, j, a, i) }
+}
+
 // Follows both aircraft through time, always moving on with the one that departs first.
 pub fn meet(a: Route, b: Route) -> Bool {
   claim result == ever_meet(a, b)
