@@ -14,8 +14,8 @@ spec fn is_maintained_before(
   require 0 <= index <= flights.size
 
   airport = if index == 0 { aircraft.starts_at } else { flights[index - 1].to }
-  landed = if index == 0 { aircraft.ready } else { flights[index - 1].arrives }
-  finished = max(landed.minute, night.from) + aircraft.model.maintenance_minutes
+  begun = if index == 0 { night.from } else { max(flights[index - 1].arrives.minute, night.from) }
+  finished = begun + aircraft.model.maintenance_minutes
   aircraft.model.maintenance_bases.has(airport)
     and finished <= night.until
     and (index == flights.size or finished <= flights[index].departs.minute)
@@ -55,7 +55,10 @@ pub fn is_away(aircraft: Aircraft, flights: [Flight], period: Period, night: Int
     }
 
     stay = stay_before(aircraft, flights, index)
-    is_long_enough = stay.span.minutes_shared(hours) >= aircraft.model.maintenance_minutes
+
+    // An aircraft that isn't ready to fly yet is still parked where it starts.
+    parked = if index == 0 { Span { ..stay.span, from: hours.from } } else { stay.span }
+    is_long_enough = parked.minutes_shared(hours) >= aircraft.model.maintenance_minutes
     if is_long_enough and aircraft.model.maintenance_bases.has(stay.airport) {
       prove is_maintained_before(aircraft, flights, hours, index)
       return false

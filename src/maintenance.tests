@@ -1,5 +1,5 @@
 // The sample aircraft needs five hours at DEL, at least every other night.
-import ./samples { a320, aircraft, flight, march }
+import ./samples { a320, aircraft, at, flight, march }
 
 // Whether the first night is away, for an aircraft that's at DEL between these two times.
 fn is_away_with_stay(lands: Int, leaves: Int) -> Bool {
@@ -43,4 +43,10 @@ test "a night at a base starts the count again" {
   ]
   expect first_overdue_night(aircraft("VT-A", "BOM"), flights, march(3)) is none
   expect first_overdue_night(aircraft("VT-A", "BOM"), flights, march(4)) == 3
+}
+
+test "an aircraft that's in the hangar for the first days isn't overdue" {
+  in_hangar = Aircraft { ..aircraft("VT-A", "DEL"), ready: at(3 * 2400 + 600) }
+  expect first_overdue_night(in_hangar, [], march(7)) is none
+  expect first_overdue_night(Aircraft { ..in_hangar, starts_at: "BOM" }, [], march(7)) == 1
 }
