@@ -37,11 +37,20 @@ pub fn merge(edit state: State, portion: Portion, given: Proposal, now: Moment) 
     }
   }
 
+  // No other aircraft changes.
+  claim every key: (Text, Text) {
+    is_claimed(portion, key) or state.assignments.row(key) == (old state.assignments).row(key)
+  }
+
   current = unchanged_routes(state, portion)
   refuse_if_held(state, portion, now)
   improvement = judge(current, given.flights_for(current))
   replace_routes(edit state, portion, current, improvement.routes)
   Merged { saving: improvement.saving, moves: moves_between(current, improvement.routes) }
+}
+
+spec fn is_claimed(portion: Portion, key: (Text, Text)) -> Bool {
+  any index in 0..portion.aircraft.size { portion.key(index) == key }
 }
 
 fn refuse_if_held(state: State, portion: Portion, now: Moment) {
@@ -67,8 +76,15 @@ fn replace_routes(edit state: State, portion: Portion, current: [Route], better:
 
   claim state.assignments.sum_change(old state.assignments, row => cost_of(row.route))
     == better.sum(route => cost_of(route)) - current.sum(route => cost_of(route))
+  claim every key: (Text, Text) {
+    is_claimed(portion, key) or state.assignments.row(key) == (old state.assignments).row(key)
+  }
 
   for index, route in better {
+    invariant every key: (Text, Text) {
+      is_claimed(portion, key) or state.assignments.row(key) == (old state.assignments).row(key)
+    }
+
     invariant every later in index..current.size {
       state.assignments.row(portion.key(later)) is some(row) and row.route == current[later]
     }
