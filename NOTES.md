@@ -19,3 +19,28 @@
 5. A proposal never overwrites a change that was made after its claim.
 6. While a solver holds some aircraft, nobody else is given them or changes them.
 7. Planners see every accepted change, and the savings add up to the fall in the plan's cost.
+
+## Other rules
+- The service serves one airline. Every planner sees every schedule, and every solver may claim in
+  any of them, so a solver who keeps claiming can learn a schedule's demand and fares.
+- Two routes meet if their aircraft are on the ground at one airport in the same minute, and at
+  least one has a flight still to come. In a group, each aircraft meets at least one other, and all
+  are linked.
+- The service chooses the group. It's smaller than was asked for if no other free aircraft meets it.
+- An aircraft's chance of starting a group goes by (wins + 1) / (tries + 2). Its chance of joining
+  one goes by that, and by the same figure for it beside each member. Every claim is a try. A win
+  goes to the aircraft whose flights changed, whatever the size of the saving.
+- An aircraft that a proposal doesn't mention keeps its flights, but still has to be unchanged since
+  the claim. One that changed and changed back counts as changed.
+- An accepted proposal ends its claim. A refused one changes nothing, and leaves the claim open.
+- A claim stays open after its hold lapses, until it's used or released. A solver may have 50 open.
+  Making a solver a newcomer again releases theirs.
+- If the clock goes back and revives a hold on aircraft that were claimed again, neither claim can
+  be used until one is released or lapses.
+- A schedule can't be edited. To change its flights or prices, upload another.
+- A flight departs on one of the schedule's days, in Indian time, and lasts at most a day. Its id is
+  unique in the schedule, so a daily flight needs one for each day.
+- Until an aircraft is `ready`, it's parked at `starts_at`, and is maintained if that's a base.
+- Ids of flights, aircraft, types and airports are 1 to 32 capital letters, digits, - or _. No
+  single price is over one crore.
+- A schedule's own times are shown in Indian time. The service's, such as `held_until`, are in UTC.
