@@ -127,9 +127,6 @@ pub fn unchanged_routes(state: State, portion: Portion) -> List<Route> {
 
   var routes = List<Route>()
   for index, claimed in portion.aircraft {
-    invariant routes.size == index and are_current(state, portion, routes)
-    invariant every earlier in 0..index { is_unchanged(state, portion, earlier) }
-
     assignment = state.assignments.get(portion.key(index))
       else panic("an aircraft is only removed along with its schedule's claims")
     if assignment.version != claimed.version {

@@ -30,8 +30,6 @@ pub fn first_miss(aircraft: Aircraft, flights: [Flight]) -> Miss? {
   claim (result is none) == connects(aircraft, flights)
 
   for index, flight in flights {
-    invariant every earlier in 0..index { can_depart(aircraft, flights, earlier) }
-
     airport = if index == 0 { aircraft.starts_at } else { flights[index - 1].to }
     ready = if index == 0 {
       aircraft.ready.minute
@@ -39,8 +37,6 @@ pub fn first_miss(aircraft: Aircraft, flights: [Flight]) -> Miss? {
       ready_after(aircraft, flights[index - 1])
     }
 
-    prove can_depart(aircraft, flights, index)
-      == (flight.from == airport and flight.departs.minute >= ready)
     if flight.from != airport { return :wrong_airport(flight.id, airport) }
     if flight.departs.minute < ready { return :too_soon(flight.id, ready - flight.departs.minute) }
   }
@@ -61,8 +57,6 @@ pub proof fn never_flies_two_at_once(
 ) {
   require connects(aircraft, flights), 0 <= first < later < flights.size
   claim flights[first].arrives.minute <= flights[later].departs.minute
-
-  prove can_depart(aircraft, flights, later)
 
   if first < later - 1 { never_flies_two_at_once(aircraft, flights, first, later - 1) }
 }

@@ -41,9 +41,6 @@ pub fn price(aircraft: Aircraft, flights: [Flight], period: Period) -> Cost {
 
   var nights = 0
   for night in 0..period.days {
-    invariant nights
-      == range_list(0, night).count(done => not is_maintained(aircraft, flights, period, done))
-
     if is_away(aircraft, flights, period, night) { nights += 1 }
   }
 

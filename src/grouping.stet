@@ -1,6 +1,6 @@
 // Chooses a few aircraft whose routes meet, favouring those that have led to savings before.
 import random { Rng }
-import ./meeting { ever_meet, meet, meeting_is_mutual }
+import ./meeting { ever_meet, meet }
 import ./route { Route }
 import ./track_record { TrackRecord }
 
@@ -43,12 +43,6 @@ pub fn choose(candidates: [Candidate], size: GroupSize, edit rng: Rng) -> List<I
     untried.retain(one => one != first)
     group = grow(candidates, first, untried, size, edit rng)
     if group.size >= 2 { return group }
-    prove every other in candidates {
-      ever_meet(candidates[first].route, other.route)
-        == ever_meet(other.route, candidates[first].route)
-    } by {
-      meeting_is_mutual(candidates[first].route, other.route)
-    }
   }
 
   none

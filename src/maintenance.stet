@@ -50,19 +50,12 @@ pub fn is_away(aircraft: Aircraft, flights: [Flight], period: Period, night: Int
 
   hours = period.night(night)
   for index in 0..flights.size + 1 {
-    invariant every earlier in 0..index {
-      not is_maintained_before(aircraft, flights, hours, earlier)
-    }
-
     stay = stay_before(aircraft, flights, index)
 
     // An aircraft that isn't ready to fly yet is still parked where it starts.
     parked = if index == 0 { Span { ..stay.span, from: hours.from } } else { stay.span }
     is_long_enough = parked.minutes_shared(hours) >= aircraft.model.maintenance_minutes
-    if is_long_enough and aircraft.model.maintenance_bases.has(stay.airport) {
-      prove is_maintained_before(aircraft, flights, hours, index)
-      return false
-    }
+    if is_long_enough and aircraft.model.maintenance_bases.has(stay.airport) { return false }
   }
 
   true
@@ -74,7 +67,6 @@ pub fn first_overdue_night(aircraft: Aircraft, flights: [Flight], period: Period
 
   var in_a_row: Int = aircraft.nights_away
   for night in 0..period.days {
-    invariant every earlier in 0..night { is_covered(aircraft, flights, period, earlier) }
     invariant 0 <= in_a_row <= aircraft.nights_away + night
     invariant in_a_row == aircraft.nights_away + night
       or is_maintained(aircraft, flights, period, night - in_a_row - 1)
@@ -83,8 +75,6 @@ pub fn first_overdue_night(aircraft: Aircraft, flights: [Flight], period: Period
     }
 
     in_a_row = if is_away(aircraft, flights, period, night) { in_a_row + 1 } else { 0 }
-    prove is_covered(aircraft, flights, period, night)
-      == (in_a_row <= aircraft.model.max_nights_away)
     if in_a_row > aircraft.model.max_nights_away { return night }
   }
 

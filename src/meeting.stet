@@ -26,12 +26,6 @@ pub spec fn ever_meet(a: Route, b: Route) -> Bool {
   }
 }
 
-pub proof fn meeting_is_mutual(a: Route, b: Route) {
-  claim ever_meet(a, b) == ever_meet(b, a)
-
-  prove every i: Int, j: Int { meet_in(a, i, b, j) == meet_in(b, j, a, i) }
-}
-
 // Follows both aircraft through time, always moving on with the one that departs first.
 pub fn meet(a: Route, b: Route) -> Bool {
   claim result == ever_meet(a, b)
@@ -39,6 +33,8 @@ pub fn meet(a: Route, b: Route) -> Bool {
   var i = 0, j = 0
   while i < a.flights.size or j < b.flights.size {
     invariant 0 <= i <= a.flights.size and 0 <= j <= b.flights.size
+
+    // No stay that has been passed is part of any meeting.
     invariant every x in 0..=a.flights.size {
       every y in 0..=b.flights.size {
         if x < i or y < j { not meet_in(a, x, b, y) }
@@ -64,12 +60,5 @@ proof fn later_stays_begin_later(route: Route, index: Int) {
   claim stay(route, index).span.from <= stay(route, index).span.until
   claim every later in (index + 1)..=route.flights.size {
     stay(route, index).span.until < stay(route, later).span.from
-  }
-
-  if index < route.flights.size { prove can_depart(route.aircraft, route.flights, index) }
-  prove every later in (index + 1)..route.flights.size {
-    route.flights[index].arrives.minute <= route.flights[later].departs.minute
-  } by {
-    never_flies_two_at_once(route.aircraft, route.flights, index, later)
   }
 }

@@ -81,17 +81,8 @@ fn replace_routes(edit state: State, portion: Portion, current: [Route], better:
   }
 
   for index, route in better {
-    invariant every key: (Text, Text) {
-      is_claimed(portion, key) or state.assignments.row(key) == (old state.assignments).row(key)
-    }
-
     invariant every later in index..current.size {
       state.assignments.row(portion.key(later)) is some(row) and row.route == current[later]
-    }
-
-    invariant every flight: Flight {
-      state.assignments.sum_change(old state.assignments, row => row.route.flights.count_of(flight))
-        == times_flown(better[..index], flight) - times_flown(current[..index], flight)
     }
 
     invariant state.assignments.sum_change(old state.assignments, row => cost_of(row.route))

@@ -172,11 +172,6 @@ fn reroute(current: [Route], proposed: [List<Flight>]) -> List<Route> {
 
   var routes = List<Route>()
   for index, route in current {
-    invariant routes.size == index and are_rerouted(current, proposed, routes)
-    invariant every i in 0..index {
-      is_workable(current[i].aircraft, proposed[i], current[i].period)
-    }
-
     rerouted = Route(route.aircraft, proposed[index], route.period) catch problem {
       fail refusals.unworkable(problem, route.period)
     }

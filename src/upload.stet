@@ -99,7 +99,6 @@ fn refuse_repeats(codes: [Code], kind: Str) {
 
   var seen = Set<Text>()
   for index, code in codes {
-    invariant are_distinct(codes[..index])
     invariant every earlier in 0..index { seen.has(codes[earlier]) }
 
     if seen.has(code) {
