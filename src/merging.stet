@@ -115,7 +115,9 @@ fn moves_between(before: [Route], after: [Route]) -> List<Move> {
 // Adds a merge to the schedule's history, and credits the aircraft that took part in it. Returns
 // the change's number.
 pub fn record(edit state: State, id: Str, merged: Merged, solver: Str, now: Moment) -> Int {
-  var schedule = state.schedules.get(id) else panic("a claim is removed along with its schedule")
+  require state.schedules.has(id)
+
+  var schedule = state.schedules.get(id) else panic("the schedule is there")
   schedule.cost -= merged.saving
   number = state.changes.count_under(id) + 1
   change = Change {
