@@ -57,6 +57,29 @@ test "a schedule that isn't workable is refused, with the reason" {
   })
 }
 
+test "an aircraft is stored as it was described, and doesn't fly before it's ready" {
+  with_server(() => {
+    planner = admin()
+    delayed =
+      monday().replace(`"starts_at": "MAA"`, `"starts_at": "MAA", "ready": "2027-03-01T01:30:00Z"`)
+    plan = planner.get(uploaded_path(planner, delayed))
+    for (index, model, starts_at, ready, nights_away) in [
+      (0, "A320", "DEL", "2027-03-01T00:00:00+05:30", 1),
+      (1, "A321", "DEL", "2027-03-01T00:00:00+05:30", 0),
+      (2, "A320", "MAA", "2027-03-01T07:00:00+05:30", 0),
+    ] {
+      aircraft = "routes.{index}.aircraft"
+      expect plan.text_at("{aircraft}.type.name") == model
+      expect plan.text_at("{aircraft}.starts_at") == starts_at
+      expect plan.text_at("{aircraft}.ready") == ready
+      expect plan.int_at("{aircraft}.nights_away") == nights_away
+    }
+
+    expect planner.post("/schedules", delayed.replace("01:30:00Z", "01:31:00Z")).text_at("message")
+      == "VT-CCC would be ready for XY301 1 min too late."
+  })
+}
+
 test "a value that's out of range is refused, with its place" {
   with_server(() => {
     planner = admin()

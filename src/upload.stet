@@ -3,7 +3,7 @@ import json { Json }
 import ./calendar { Days, FirstDay, Period, Time }
 import ./fleet { Aircraft, AircraftType, Airport, Code, Flight, Nights, Tail }
 import ./refusals { refuse }
-import ./route { Route }
+import ./route { is_workable, Route }
 import ./state { ScheduleName }
 
 pub const max_aircraft = 1_000
@@ -38,13 +38,50 @@ pub Upload is Json
 
 pub fn Upload.period(self) -> Period { Period { first_day: @first_day, days: @days } }
 
+// The aircraft that the planner described, if `model` is its type.
+spec fn Upload.described(self, given: UploadedAircraft, model: AircraftType) -> Aircraft {
+  UploadedAircraft { tail, type_name: _, starts_at, ready, nights_away, flights: _ } = given
+  Aircraft { tail, model, starts_at, ready: ready else @period().start(), nights_away }
+}
+
+spec fn Upload.is_route_of(self, given: UploadedAircraft, route: Route) -> Bool {
+  model = route.aircraft.model
+  @types.has(model)
+    and model.name == given.type_name
+    and route.aircraft == @described(given, model)
+    and route.flights == given.flights
+    and route.period == Period { first_day: @first_day, days: @days }
+}
+
+spec fn Upload.can_fly(self, given: UploadedAircraft) -> Bool {
+  (every flight in given.flights { @period().has(flight.departs) }) and any model in @types {
+    model.name == given.type_name
+      and is_workable(@described(given, model), given.flights, @period())
+  }
+}
+
+spec fn Upload.is_acceptable(self) -> Bool {
+  @aircraft.sum(given => given.flights.size) <= 50_000
+    and are_distinct(flight_ids(@aircraft))
+    and are_distinct(@aircraft.map(given => given.tail))
+    and are_distinct(@types.map(model => model.name))
+    and every given in @aircraft { @can_fly(given) }
+}
+
 // Returns each aircraft's route, in the upload's order.
 pub fn Upload.routes(self) -> List<Route> {
-  claim if succeeds { are_distinct(flight_ids(@aircraft)) }
+  // Every workable upload is accepted, and nothing else is.
+  claim succeeds == @is_acceptable()
   claim if succeeds {
-    result.size == @aircraft.size and every index in 0..result.size {
-      result[index].aircraft.tail == @aircraft[index].tail
-        and result[index].flights == @aircraft[index].flights
+    result.size == @aircraft.size
+      and every index in 0..result.size { @is_route_of(@aircraft[index], result[index]) }
+  }
+
+  // No aircraft has two routes, and no flight is flown twice.
+  claim if succeeds { result.all_distinct(route => route.aircraft.tail) }
+  claim if succeeds {
+    every id: Code {
+      result.sum(route => route.flights.count(flight => flight.id == id)) <= 1
     }
   }
 
@@ -64,6 +101,10 @@ pub fn Upload.routes(self) -> List<Route> {
 }
 
 fn Upload.route_of(self, given: UploadedAircraft) -> Route {
+  proved require are_distinct(@types.map(model => model.name))
+  claim succeeds == @can_fly(given)
+  claim if succeeds { @is_route_of(given, result) }
+
   period = @period()
   model = @types.first_where(model => model.name == given.type_name)
     else fail refuse(422, "unknown_type", `There's no type {type}.`, [("type", given.type_name)])
@@ -85,6 +126,11 @@ fn Upload.route_of(self, given: UploadedAircraft) -> Route {
 }
 
 fn flight_ids(fleet: [UploadedAircraft]) -> List<Code> {
+  claim result.size == fleet.sum(given => given.flights.size)
+  claim every id: Code {
+    result.count_of(id) == fleet.sum(given => given.flights.count(flight => flight.id == id))
+  }
+
   fleet.flat_map(given => given.flights.map(flight => flight.id))
 }
 
@@ -95,11 +141,15 @@ spec fn are_distinct(codes: [Code]) -> Bool {
 }
 
 fn refuse_repeats(codes: [Code], kind: Str) {
-  claim if succeeds { are_distinct(codes) }
+  claim succeeds == are_distinct(codes)
+  claim if succeeds {
+    every code: Code { codes.count_of(code) <= 1 }
+  }
 
   var seen = Set<Text>()
   for index, code in codes {
     invariant every earlier in 0..index { seen.has(codes[earlier]) }
+    invariant every other: Code { codes[..index].count_of(other) == Int(seen.has(other)) }
 
     if seen.has(code) {
       fail refuse(422, "repeated", `The {kind} {code} is listed twice.`, [
