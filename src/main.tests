@@ -1,58 +1,90 @@
 // Tests of the whole service, against the plain version of its rules in model.tests.
 import json
 import random { Rng }
-import server/scenarios { TestClient, kill, move_clock, start }
-import ./model { model_total, random_schedule, rearrange }
+import server/scenarios { Reply, TestClient, kill, move_clock, start }
+import ./model { model_is_linked, model_meet, model_total, random_schedule, rearrange }
 import ./scenes { admin, appoint, tails_in, uploaded_path, with_server }
 import ./upload { UploadedAircraft }
 
 with scenarios
 
-// What a solver remembers of a claim.
+const names: List<Text> = ["ravi", "uday", "zoya"]
+
+// What a solver remembers of a claim. `solver` is a position in `names`.
 data Ticket {
   path: Text,
+  solver: Int,
   aircraft: List<UploadedAircraft>,
-  is_holding: Bool = true,
+  minutes_left: Int,
   is_stale: Bool = false,
+}
+
+// An accepted change. Its moves are sorted, and each reads "F1 VT-0 VT-1".
+data Entry {
+  number: Int,
+  solver: Text,
+  saving: Int,
+  cost: Int,
+  aircraft: List<Text>,
+  moves: List<Text>,
 }
 
 data World {
   schedule: Text,
+  solvers: List<TestClient>,
   plan: List<UploadedAircraft>,
   tickets: List<Ticket> = [],
-  savings: List<Int> = [],
+  history: List<Entry> = [],
   outcomes: Set<Text> = Set(),
 }
 
 fn Ticket.has(self, tail: Str) -> Bool { @aircraft.any(aircraft => aircraft.tail == tail) }
 
 fn World.is_held(self, tail: Str) -> Bool {
-  @tickets.any(ticket => ticket.is_holding and ticket.has(tail))
+  @tickets.any(ticket => ticket.minutes_left > 0 and ticket.has(tail))
 }
 
 fn ids_of(fleet: [UploadedAircraft]) -> List<Text> {
   fleet.flat_map(aircraft => aircraft.flights.map(flight => "{flight.id}"))
 }
 
-fn World.take_claim(edit self, solver: TestClient, size: Int) {
-  reply = solver.post("{@schedule}/claims", json.object().put("size", size).finish())
-  if reply.status() != 201 {
+fn World.take_claim(edit self, solver: Int, size: Int, minutes: Int) {
+  wanted = json.object().put("size", size).put("hold_minutes", minutes).finish()
+  reply = @solvers[solver].post("{@schedule}/claims", wanted)
+  free = @plan.filter(each => not @is_held(each.tail))
+  if not free.any(a => free.any(b => model_meet(a, b))) {
     expect reply.text_at("error") == "nothing_to_claim"
+    @outcomes.add("nothing_to_claim")
     return
   }
 
   tails = tails_in(reply)
-  aircraft = @plan.filter(each => tails.has(each.tail))
+  aircraft = free.filter(each => tails.has(each.tail))
   expect 2 <= tails.size <= size and aircraft.size == tails.size
-  expect tails.all(tail => not @is_held(tail))
+  expect model_is_linked(aircraft)
+  if tails.size < size {
+    expect free.all(other => tails.has(other.tail) or not model_is_linked(aircraft + [other]))
+  }
+
   expect reply.int_at("cost") == model_total(aircraft)
-  @tickets.push(Ticket { path: "/claims/{reply.text_at("id")}", aircraft })
+  expect_routes(reply, aircraft)
+  path = "/claims/{reply.text_at("id")}"
+  @tickets.push(Ticket { path, solver, aircraft, minutes_left: minutes })
+}
+
+// A claim or a plan shows just these aircraft, with these flights.
+fn expect_routes(reply: Reply, fleet: [UploadedAircraft]) {
+  shown = List.filled_by(reply.int_at("routes.size"), index => {
+    (reply.text_at("routes.{index}.aircraft.tail"), reply.json_at("routes.{index}.flights"))
+  })
+
+  expect shown.sorted() == fleet.map(each => ("{each.tail}", json.encode(each.flights)))
 }
 
 // The errors that the model would allow, or none if it would accept the proposal.
 fn World.expected_errors(self, ticket: Ticket, proposed: [UploadedAircraft]) -> List<Text> {
   if ticket.is_stale { return ["aircraft_changed"] }
-  if not ticket.is_holding and proposed.any(each => @is_held(each.tail)) {
+  if ticket.minutes_left <= 0 and proposed.any(each => @is_held(each.tail)) {
     return ["aircraft_held"]
   }
 
@@ -63,12 +95,13 @@ fn World.expected_errors(self, ticket: Ticket, proposed: [UploadedAircraft]) -> 
   if model_total(ticket.aircraft) is some(now) and cost < now { [] } else { ["no_saving"] }
 }
 
-fn World.propose(edit self, solver: TestClient, index: Int, edit rng: Rng) {
+fn World.propose(edit self, index: Int, edit rng: Rng) {
   ticket = copy @tickets[index]
   var proposed = copy ticket.aircraft
   rearrange(edit proposed, edit rng)
   routes = Map.of(proposed, each => ("{each.tail}", ids_of([each])))
-  reply = solver.post("{ticket.path}/proposal", "\{\"routes\":{json.encode(routes)}}")
+  reply =
+    @solvers[ticket.solver].post("{ticket.path}/proposal", "\{\"routes\":{json.encode(routes)}}")
   errors = @expected_errors(ticket, proposed)
   if not errors.is_empty() {
     expect errors.has(reply.text_at("error"))
@@ -76,54 +109,115 @@ fn World.propose(edit self, solver: TestClient, index: Int, edit rng: Rng) {
     return
   }
 
-  before = model_total(@plan) else panic("the plan is workable")
   _ = @tickets.remove(index)
+  entry = @merge(proposed, names[ticket.solver])
+  expect reply.int_at("change") == entry.number and reply.int_at("saving") == entry.saving
+  @history.push(entry)
+  @outcomes.add("accepted")
+}
+
+fn cost_of(plan: [UploadedAircraft]) -> Int { model_total(plan) else panic("the plan is workable") }
+
+fn World.merge(edit self, proposed: [UploadedAircraft], solver: Str) -> Entry {
+  before = copy @plan
+  var changed = List<Text>(), moves = List<Text>()
   for edit aircraft in @plan {
     if proposed.first_where(each => each.tail == aircraft.tail) is some(rerouted)
         and rerouted != aircraft {
       aircraft = copy rerouted
-      for edit other in @tickets {
-        if other.has(aircraft.tail) { other.is_stale = true }
+      changed.push(aircraft.tail)
+    }
+  }
+
+  for edit other in @tickets {
+    if changed.any(tail => other.has(tail)) { other.is_stale = true }
+  }
+
+  for giver in before {
+    for taker in @plan.filter(each => each.tail != giver.tail) {
+      for flight in giver.flights.filter(each => taker.flights.has(each)) {
+        moves.push("{flight.id} {giver.tail} {taker.tail}")
       }
     }
   }
 
-  expect before - reply.int_at("saving") == model_total(@plan)
-  @savings.push(reply.int_at("saving"))
-  @outcomes.add("accepted")
+  Entry {
+    number: @history.size + 1,
+    solver,
+    saving: cost_of(before) - cost_of(@plan),
+    cost: cost_of(@plan),
+    aircraft: changed,
+    moves: moves.sorted(),
+  }
+}
+
+fn read_entry(page: Reply, at: Str) -> Entry {
+  moves = List.filled_by(page.int_at("{at}.moves.size"), index => {
+    ["flight", "from", "to"].map(field => page.text_at("{at}.moves.{index}.{field}")).join(" ")
+  })
+
+  Entry {
+    number: page.int_at("{at}.number"),
+    solver: page.text_at("{at}.solver"),
+    saving: page.int_at("{at}.saving"),
+    cost: page.int_at("{at}.cost"),
+    aircraft: json.decode<List<Text>>(page.json_at("{at}.aircraft")),
+    moves: moves.sorted(),
+  }
 }
 
 fn World.compare(self, planner: TestClient) {
-  (plan, history) = (planner.get(@schedule), planner.get("{@schedule}/changes?limit=200"))
+  (plan, page) = (planner.get(@schedule), planner.get("{@schedule}/changes?limit=200"))
   expect plan.int_at("cost") == model_total(@plan)
   for index, aircraft in @plan {
     expect plan.json_at("routes.{index}.flights") == json.encode(aircraft.flights)
   }
 
-  expect List.filled_by(history.int_at("changes.size"), i => history.int_at("changes.{i}.saving"))
-    == @savings
-  expect plan.int_at("uploaded_cost") - @savings.sum() == plan.int_at("cost")
+  expect List.filled_by(page.int_at("changes.size"), i => read_entry(page, "changes.{i}"))
+    == @history
+  expect plan.int_at("uploaded_cost") - @history.sum(entry => entry.saving) == plan.int_at("cost")
+
+  for index, solver in @solvers {
+    open = solver.get("/claims")
+    expect List.filled_by(
+      open.int_at("claims.size"),
+      i => "/claims/{open.text_at("claims.{i}.id")}",
+    ) == @tickets.filter(ticket => ticket.solver == index).map(ticket => ticket.path)
+  }
 }
 
-// Plays random steps against the service and the model. Returns what the proposals came to.
+fn World.take_step(edit self, edit rng: Rng) {
+  step = if @tickets.is_empty() { 0 } else { rng.below(20) }
+  index = rng.below(max(@tickets.size, 1))
+  match step {
+    0..=2 if @tickets.size < 6 => {
+      @take_claim(rng.below(names.size), 2 + rng.below(3), minutes: 30 + 60 * rng.below(2))
+    }
+    0..=3 => {
+      ticket = @tickets.remove(index)
+      expect @solvers[(ticket.solver + 1) % names.size].delete(ticket.path).status() == 404
+      expect @solvers[ticket.solver].delete(ticket.path).status() == 204
+    }
+    4 => {
+      move_clock(1h)
+      for edit ticket in @tickets { ticket.minutes_left -= 60 }
+    }
+    else => @propose(index, edit rng)
+  }
+}
+
+// Plays random steps against the service and the model. Returns what the requests came to.
 fn play(seed: Int, steps: Int) -> Set<Text> {
   var rng = random.new(seed), outcomes = Set<Text>()
   with_server(() => {
-    (planner, solver, given) = (admin(), appoint("ravi", "solver"), random_schedule(edit rng))
-    var world = World { schedule: uploaded_path(planner, json.encode(given)), plan: given.aircraft }
-    for _ in 0..steps {
-      step = if world.tickets.is_empty() { 0 } else { rng.below(20) }
-      index = rng.below(max(world.tickets.size, 1))
-      match step {
-        0..=2 if world.tickets.size < 6 => world.take_claim(solver, 2 + rng.below(3))
-        0..=3 => expect solver.delete(world.tickets.remove(index).path).status() == 204
-        4 => {
-          move_clock(1h)
-          for edit ticket in world.tickets { ticket.is_holding = false }
-        }
-        else => world.propose(solver, index, edit rng)
-      }
+    (planner, given) = (admin(), random_schedule(edit rng))
+    var world = World {
+      schedule: uploaded_path(planner, json.encode(given)),
+      solvers: names.map(name => appoint(name, "solver")),
+      plan: given.aircraft,
     }
+
+    for _ in 0..steps { world.take_step(edit rng) }
 
     kill()
     start([])
@@ -143,6 +237,6 @@ test "a long run agrees with the model, and meets every outcome" {
   set_time_limit(2m)
   expect play(1, 600).keys().sorted() == [
     "accepted", "aircraft_changed", "aircraft_held", "flight_dropped", "flight_repeated",
-    "maintenance_overdue", "no_saving", "too_soon", "wrong_airport",
+    "maintenance_overdue", "no_saving", "nothing_to_claim", "too_soon", "wrong_airport",
   ]
 }

@@ -27,10 +27,12 @@ fn types() -> List<AircraftType> {
 
 fn clock(time: Time) -> Int { time.minute - at(0).minute }
 
+fn ready_at(aircraft: UploadedAircraft) -> Int { clock(aircraft.ready else at(0)) }
+
 // Returns none if the aircraft can't fly its flights.
 pub fn model_cost(aircraft: UploadedAircraft) -> Int? {
   model = types().first_where(each => each.name == aircraft.type_name) else panic("a known type")
-  var cost = 0, airport = copy aircraft.starts_at, free_at = 0
+  var cost = 0, airport = copy aircraft.starts_at, free_at = ready_at(aircraft)
   var is_at_base = List.filled((days + 2) * 1440, model.maintenance_bases.has(airport))
   for flight in aircraft.flights {
     if flight.from != airport or clock(flight.departs) < free_at { return none }
@@ -69,6 +71,38 @@ pub fn model_total(fleet: [UploadedAircraft]) -> Int? {
   total
 }
 
+// Where the aircraft stands, or none if it's in the air or isn't ready yet.
+fn airport_at(aircraft: UploadedAircraft, minute: Int) -> Str? {
+  if minute < ready_at(aircraft) { return none }
+  latest = aircraft.flights.last_where(flight => clock(flight.departs) < minute)
+    else return aircraft.starts_at
+  if minute < clock(latest.arrives) { none } else { latest.to }
+}
+
+// Every time in a random schedule is on the half hour, so no other minutes need looking at.
+pub fn model_meet(a: UploadedAircraft, b: UploadedAircraft) -> Bool {
+  if a.tail == b.tail { return false }
+  last_departure =
+    (a.flights + b.flights).map(flight => clock(flight.departs)).max() else return false
+  for minute in 0..=last_departure by 30 {
+    if airport_at(a, minute) is some(airport) and airport_at(b, minute) == airport { return true }
+  }
+
+  false
+}
+
+// Whether meetings lead from the first of these aircraft to all the others.
+pub fn model_is_linked(group: [UploadedAircraft]) -> Bool {
+  var reached: List<UploadedAircraft> = [group[0]]
+  for _ in group {
+    for other in group {
+      if reached.any(member => model_meet(member, other)) { reached.push_unique(other) }
+    }
+  }
+
+  reached.size == group.size
+}
+
 // Few airports and times on the half hour make meetings and exact ties common.
 fn random_aircraft(number: Int, edit rng: Rng) -> UploadedAircraft {
   airports = ["DEL", "BOM", "BLR"]
@@ -93,7 +127,15 @@ fn random_aircraft(number: Int, edit rng: Rng) -> UploadedAircraft {
   }
 
   type_name = types()[number % 2].name
-  UploadedAircraft { tail: "VT-{number}", type_name, starts_at, nights_away: rng.below(2), flights }
+  ready: Time? = if rng.chance(0.5) { at(100 * rng.below(8)) } else { none }
+  UploadedAircraft {
+    tail: "VT-{number}",
+    type_name,
+    starts_at,
+    ready,
+    nights_away: rng.below(2),
+    flights,
+  }
 }
 
 // Six aircraft, each with a workable route.
