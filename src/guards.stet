@@ -3,7 +3,7 @@
 import server/saved_state { Tx }
 import ./fleet { Flight }
 import ./roles { Role }
-import ./state { State }
+import ./state { Schedule, State }
 
 pub fn check(before: State, after: State, edit tx: Tx) {
   // A new table won't compile until it's listed here. The records only steer which groups are
@@ -15,6 +15,13 @@ pub fn check(before: State, after: State, edit tx: Tx) {
   })
 
   tx.guard_rule("only a planner adds or removes a schedule", only_planners)
+
+  is_as_uploaded = schedules.all_changes(before.schedules, (_, was, now) => match (was, now) {
+    (some(earlier), some(later)) => later == Schedule { ..earlier, cost: later.cost }
+    else => true
+  })
+
+  tx.guard_rule("only a schedule's cost changes", is_as_uploaded)
 
   is_versioned = assignments.all_changes(
     before.assignments,
@@ -29,11 +36,29 @@ pub fn check(before: State, after: State, edit tx: Tx) {
 
   tx.guard_rule("an aircraft only gets new flights, and a new version with them", is_versioned)
 
+  is_filed = assignments.all_changes(
+    before.assignments,
+    ((id, tail), was, now) => match (was, now) {
+      (none, some(added)) =>
+        added.route.aircraft.tail == tail and schedules.get(id)?.period == added.route.period
+      else => true
+    },
+  )
+
+  tx.guard_rule("a new route is stored under its tail, in a schedule for its days", is_filed)
+
   is_history_kept = changes.all_changes(before.changes, ((id, _), was, _) => {
     was is none or not schedules.has(id)
   })
 
   tx.guard_rule("an accepted change stays in the history", is_history_kept)
+
+  is_in_sequence = changes.all_changes(before.changes, ((id, number), _, now) => match now {
+    some(change) => number == changes.count_under(id) and schedules.get(id)?.cost == change.cost
+    none => true
+  })
+
+  tx.guard_rule("a change is recorded last, with the plan's new cost", is_in_sequence)
 
   are_separate = claims.all_changes(before.claims, (_, _, now) => match now {
     some(portion) =>
@@ -48,6 +73,19 @@ pub fn check(before: State, after: State, edit tx: Tx) {
   })
 
   tx.guard_rule("an aircraft doesn't change while it's held", are_holds_kept)
+
+  is_flown_once = schedules.all_changes(before.schedules, (id, was, _) => {
+    was is not none or has_each_flight_once(after, id)
+  })
+
+  tx.guard_rule("a new schedule has each flight once", is_flown_once)
+
+  is_priced = schedules.all_changes(before.schedules, (id, was, now) => match (was, now) {
+    (none, some(added)) => added.cost == added.uploaded_cost and added.cost == plan_cost(after, id)
+    else => true
+  })
+
+  tx.guard_rule("a new schedule costs what its routes do", is_priced)
 
   for _, shift in shifts(before, after) {
     tx.guard_rule(
@@ -67,6 +105,25 @@ fn holders(state: State, schedule: Str, tail: Str, now: Moment) -> Int {
   state.claims.all_with_key(it => it.schedule, schedule).values().count(portion => {
     now < portion.held_until and portion.aircraft.any(claimed => claimed.tail == tail)
   })
+}
+
+fn has_each_flight_once(state: State, schedule: Str) -> Bool {
+  var ids = Set<Text>(), flights = 0
+  for row in state.assignments.all().under(schedule) {
+    for flight in row.value().route.flights {
+      ids.add(flight.id)
+      flights += 1
+    }
+  }
+
+  ids.size == flights
+}
+
+fn plan_cost(state: State, schedule: Str) -> Int {
+  var cost = 0
+  for row in state.assignments.all().under(schedule) { cost += row.value().route.cost().total() }
+
+  cost
 }
 
 // What one change did to a schedule that was already there.

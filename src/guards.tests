@@ -4,7 +4,7 @@ import server/saved_state
 import ./fleet { AircraftType }
 import ./merging { Merged }
 import ./route { Route }
-import ./samples { a320, flight, flying, march }
+import ./samples { a320, aircraft, flight, flying, march }
 import ./state { Assignment, Change, Claimed, Portion }
 
 fn full() -> Flight { flight("FULL", "DEL", "BOM", 600, 800, demand: 200) }
@@ -59,6 +59,62 @@ test "only a planner removes a schedule" {
   expect broken_rule(state => state.remove_schedule("s"), :planner) is none
   expect broken_rule(state => state.remove_schedule("s"))
     == "only a planner adds or removes a schedule"
+}
+
+test "a schedule stays as it was uploaded" {
+  expect broken_rule(state => {
+    _ = state.schedules.update("s", schedule => match each(0..3) {
+      0 => schedule.uploaded_cost += 1
+      1 => schedule.period = march(2)
+      else => schedule.name = "Another"
+    })
+  }) == "only a schedule's cost changes"
+}
+
+// Returns the first rule that's broken by adding schedule "new", and then spoiling it.
+fn broken_by_upload(routes: [Route], spoil: fn(edit State)) -> Text? {
+  broken_rule(state => {
+    _ = state.add_schedule("new", "New", march(1), routes, today)
+    spoil(edit state)
+  }, :planner)
+}
+
+test "a new schedule has each flight once, though another may have it too" {
+  expect broken_by_upload(swapped(), _ => {}) is none
+  rule = "a new schedule has each flight once"
+  expect broken_by_upload([small([full()]), large([full()])], _ => {}) == rule
+  expect broken_by_upload([small([full(), flight("FULL", "BOM", "DEL", 900, 1100)])], _ => {})
+    == rule
+}
+
+test "a new schedule's costs are its routes' price" {
+  rule = "a new schedule costs what its routes do"
+  expect broken_by_upload(swapped(), state => state.assignments.remove(("new", "VT-S"))) == rule
+  (extra, extra_uploaded) = each((1, 0), (0, 1), (1, 1))
+  expect broken_by_upload(swapped(), state => {
+    _ = state.schedules.update("new", schedule => {
+      schedule.cost += extra
+      schedule.uploaded_cost += extra_uploaded
+    })
+  }) == rule
+}
+
+test "a new route isn't stored under another tail, for other days or without a schedule" {
+  (id, tail, days) = each(("new", "VT-Y", 1), ("new", "VT-X", 2), ("unknown", "VT-X", 1))
+  route = Route(aircraft("VT-X", "DEL"), [], march(days))
+  expect broken_by_upload(swapped(), state => state.assignments.put((id, tail), Assignment {
+    route,
+  })) == "a new route is stored under its tail, in a schedule for its days"
+}
+
+test "the history has no gaps, and ends at the plan's cost" {
+  (number, extra) = each((3, 0), (2, 1))
+  expect broken_rule(state => {
+    save(edit state, swapped(), 100_000)
+    change = state.changes.get(("s", 2)) else panic("it was just recorded")
+    state.changes.remove(("s", 2))
+    state.changes.insert(("s", number), Change { ..change, cost: change.cost + extra })
+  }) == "a change is recorded last, with the plan's new cost"
 }
 
 test "an aircraft isn't dropped, replaced or changed unnoticed" {

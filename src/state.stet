@@ -2,9 +2,9 @@
 import server/saved_state { Tx }
 import server/store
 import ./calendar { Period }
-import ./fleet { FlightId, Tail }
+import ./fleet { Flight, FlightId, Tail }
 import ./guards
-import ./route { Route, total_cost }
+import ./route { cost_of, Route, times_flown, total_cost }
 import ./track_record { Outcome, TrackRecord }
 
 pub type ScheduleName = Text where 1 <= it.char_count() <= 200
@@ -83,6 +83,27 @@ pub fn State.add_schedule(
   routes: [Route],
   now: Moment,
 ) -> Int {
+  claim result == routes.sum(route => cost_of(route))
+  claim (old @schedules).row(id) is none and @schedules.differs_only_at(old @schedules, id)
+  claim @schedules.row(id)
+    == Schedule { name, period, uploaded_at: now, uploaded_cost: result, cost: result }
+
+  // Each route is stored under its own tail, and nothing else is stored or replaced.
+  claim every route in routes {
+    @assignments.row((id, route.aircraft.tail)) == Assignment { route, version: 0 }
+  }
+
+  claim every key: (Text, Text) {
+    @assignments.row(key) == (old @assignments).row(key)
+      or ((old @assignments).row(key) is none
+        and any route in routes { key == (id, route.aircraft.tail) })
+  }
+
+  claim every flight: Flight {
+    @assignments.sum_change(old @assignments, row => row.route.flights.count_of(flight))
+      == times_flown(routes, flight)
+  }
+
   uploaded_cost = total_cost(routes)
   @schedules.insert(id, Schedule {
     name,
