@@ -2,9 +2,10 @@
 import error
 import random { Rng }
 import ./grouping { Candidate, GroupSize }
+import ./meeting { ever_meet }
 import ./refusals { refuse }
 import ./route { Route }
-import ./state { Claimed, Portion, State }
+import ./state { Assignment, Claimed, Portion, State }
 
 // This counts those whose hold has lapsed too, since they're kept for late proposals.
 pub const max_open_claims = 50
@@ -17,10 +18,12 @@ pub spec fn holds(state: State, id: Text, schedule: Str, tail: Str, now: Moment)
     and any claimed in portion.aircraft { claimed.tail == tail }
 }
 
+pub spec fn is_free(state: State, schedule: Str, tail: Str, now: Moment) -> Bool {
+  every id: Text { not holds(state, id, schedule, tail, now) }
+}
+
 pub fn held_tails(state: State, schedule: Str, now: Moment) -> Set<Text> {
-  claim every id: Text, tail: Text {
-    if holds(state, id, schedule, tail, now) { result.has(tail) }
-  }
+  claim every tail: Text { result.has(tail) == not is_free(state, schedule, tail, now) }
 
   portions = state.claims.all_with_key(it => it.schedule, schedule).values()
   var held = Set<Text>()
@@ -31,6 +34,8 @@ pub fn held_tails(state: State, schedule: Str, now: Moment) -> Set<Text> {
       }
     }
 
+    invariant every tail in held { not is_free(state, schedule, tail, now) }
+
     if now < portion.held_until { add_tails(edit held, portion) }
   }
 
@@ -39,12 +44,65 @@ pub fn held_tails(state: State, schedule: Str, now: Moment) -> Set<Text> {
 
 fn add_tails(edit tails: Set<Text>, portion: Portion) {
   claim every tail: Text {
-    if (old tails).has(tail) { tails.has(tail) }
+    tails.has(tail)
+      == ((old tails).has(tail) or any claimed in portion.aircraft { claimed.tail == tail })
   }
 
-  claim every claimed in portion.aircraft { tails.has(claimed.tail) }
-
   for claimed in portion.aircraft { tails.add(claimed.tail) }
+}
+
+fn free_assignments(state: State, schedule: Str, now: Moment) -> List<Assignment> {
+  claim every row in result { is_free(state, schedule, row.route.aircraft.tail, now) }
+  claim if state.is_filed_by_tail() {
+    every row in result {
+      state.assignments.row((schedule, row.route.aircraft.tail)) == row
+    }
+  }
+
+  claim if state.is_filed_by_tail() { result.all_distinct(row => row.route.aircraft.tail) }
+  claim every tail: Text {
+    if state.assignments.row((schedule, tail)) is some(row)
+        and is_free(state, schedule, row.route.aircraft.tail, now) {
+      result.has(row)
+    }
+  }
+
+  held = held_tails(state, schedule, now)
+  rows = state.assignments.all()
+    .under(schedule)
+    .keys()
+    .map(key => state.assignments.get(key) else panic("its key was just listed"))
+  prove if state.is_filed_by_tail() { rows.all_distinct(row => row.route.aircraft.tail) }
+  prove every tail: Text {
+    if state.assignments.row((schedule, tail)) is some(row) { rows.has(row) }
+  }
+
+  rows.filter(assignment => not held.has(assignment.route.aircraft.tail))
+}
+
+// These are two of the schedule's aircraft, and their stored routes meet.
+spec fn tails_meet(state: State, schedule: Str, one: Str, other: Str) -> Bool {
+  one != other
+    and state.assignments.row((schedule, one)) is some(first)
+    and state.assignments.row((schedule, other)) is some(second)
+    and ever_meet(first.route, second.route)
+}
+
+pub spec fn has_free_pair(state: State, schedule: Str, now: Moment) -> Bool {
+  any one: Text, other: Text {
+    tails_meet(state, schedule, one, other)
+      and is_free(state, schedule, one, now)
+      and is_free(state, schedule, other, now)
+  }
+}
+
+// Each aircraft after the first meets one that comes before it.
+pub spec fn are_linked(state: State, schedule: Str, group: [Claimed]) -> Bool {
+  every later in 1..group.size {
+    any earlier in 0..later {
+      tails_meet(state, schedule, group[earlier].tail, group[later].tail)
+    }
+  }
 }
 
 pub fn choose_free(
@@ -55,16 +113,19 @@ pub fn choose_free(
   edit rng: Rng,
 ) -> List<Claimed> {
   claim if succeeds {
+    2 <= result.size <= size
+      and every claimed in result { is_free(state, schedule, claimed.tail, now) }
+  }
+
+  claim if state.is_filed_by_tail() { succeeds == has_free_pair(state, schedule, now) }
+  claim if state.is_filed_by_tail() and succeeds { are_linked(state, schedule, result) }
+  claim if state.is_filed_by_tail() and succeeds {
     every claimed in result {
-      every id: Text { not holds(state, id, schedule, claimed.tail, now) }
+      state.assignments.row((schedule, claimed.tail))?.version == claimed.version
     }
   }
 
-  held = held_tails(state, schedule, now)
-  free = state.assignments.all()
-    .under(schedule)
-    .values()
-    .filter(assignment => not held.has(assignment.route.aircraft.tail))
+  free = free_assignments(state, schedule, now)
   candidates = free.map(assignment => Candidate {
     route: assignment.route,
     record: state.record_of(schedule, assignment.route.aircraft.tail),

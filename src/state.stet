@@ -74,6 +74,13 @@ pub State is store.Tables
 
 pub const database = saved_state.Database<State>.new()
 
+// Each route is stored under its own aircraft's tail.
+pub spec fn State.is_filed_by_tail(self) -> Bool {
+  every key: (Text, Text) {
+    if @assignments.row(key) is some(row) { row.route.aircraft.tail == key.1 }
+  }
+}
+
 // Returns the plan's cost.
 pub fn State.add_schedule(
   edit self,
