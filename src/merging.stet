@@ -1,7 +1,7 @@
 // Merges an improvement into a schedule's plan, and records it.
-import ./claiming { are_current, held_tails, holds, is_unchanged, unchanged_routes }
+import ./claiming { are_current, held_tails, is_free, is_unchanged, unchanged_routes }
 import ./fleet { Flight, Tail }
-import ./proposal { judge, Proposal }
+import ./proposal { has_unambiguous_ids, is_improvement, judge, Proposal }
 import ./refusals { refuse }
 import ./route { cost_of, Route, times_flown }
 import ./state { Assignment, Change, Move, Portion, State }
@@ -30,11 +30,7 @@ pub fn merge(edit state: State, portion: Portion, given: Proposal, now: Moment) 
   }
 
   claim if succeeds {
-    every claimed in portion.aircraft {
-      every id: Text {
-        not holds(old state, id, portion.schedule, claimed.tail, now)
-      }
-    }
+    every claimed in portion.aircraft { is_free(old state, portion.schedule, claimed.tail, now) }
   }
 
   // No other aircraft changes.
@@ -42,11 +38,55 @@ pub fn merge(edit state: State, portion: Portion, given: Proposal, now: Moment) 
     is_claimed(portion, key) or state.assignments.row(key) == (old state.assignments).row(key)
   }
 
+  // Each aircraft gets the flights that the solver sent for it.
+  claim if succeeds {
+    every index in 0..portion.aircraft.size {
+      (old state.assignments).row(portion.key(index)) is some(earlier)
+        and state.assignments.row(portion.key(index)) is some(later)
+        and given.gives(earlier.route, later.route.flights)
+        and later.route.aircraft == earlier.route.aircraft
+        and later.route.period == earlier.route.period
+        and is_versioned(earlier, later)
+    }
+  }
+
+  // A real improvement is never refused, if its aircraft are unchanged and free.
+  claim every routes: List<Route>, meant: List<List<Flight>> {
+    if is_usable(old state, portion, now)
+        and routes.size == portion.aircraft.size
+        and are_current(old state, portion, routes)
+        and has_unambiguous_ids(routes)
+        and given.describes(routes, meant)
+        and is_improvement(routes, meant) {
+      succeeds
+    }
+  }
+
+  claim identical(state, State { ..old state, assignments: state.assignments })
+  claim if fails { identical(state, old state) }
+
   current = unchanged_routes(state, portion)
+  prove every routes: List<Route> {
+    if routes.size == current.size and are_current(state, portion, routes) {
+      identical(routes, current)
+    }
+  }
+
   refuse_if_held(state, portion, now)
   improvement = judge(current, given.flights_for(current))
   replace_routes(edit state, portion, current, improvement.routes)
   Merged { saving: improvement.saving, moves: moves_between(current, improvement.routes) }
+}
+
+spec fn is_usable(state: State, portion: Portion, now: Moment) -> Bool {
+  every index, claimed in portion.aircraft {
+    is_unchanged(state, portion, index) and is_free(state, portion.schedule, claimed.tail, now)
+  }
+}
+
+// The version has gone up by one if the route has changed, and otherwise it's the same.
+spec fn is_versioned(earlier: Assignment, later: Assignment) -> Bool {
+  later.version == earlier.version + Int(later.route != earlier.route)
 }
 
 spec fn is_claimed(portion: Portion, key: (Text, Text)) -> Bool {
@@ -54,6 +94,9 @@ spec fn is_claimed(portion: Portion, key: (Text, Text)) -> Bool {
 }
 
 fn refuse_if_held(state: State, portion: Portion, now: Moment) {
+  claim succeeds
+    == every claimed in portion.aircraft { is_free(state, portion.schedule, claimed.tail, now) }
+
   held = held_tails(state, portion.schedule, now)
   if portion.aircraft.first_where(claimed => held.has(claimed.tail)) is some(taken) {
     fail refuse(
@@ -69,6 +112,14 @@ fn refuse_if_held(state: State, portion: Portion, now: Moment) {
 fn replace_routes(edit state: State, portion: Portion, current: [Route], better: [Route]) {
   require current.size == portion.aircraft.size and better.size == current.size
   proved require are_current(state, portion, current)
+  proved require every index in 0..current.size { is_unchanged(state, portion, index) }
+  claim every index in 0..better.size {
+    (old state.assignments).row(portion.key(index)) is some(earlier)
+      and state.assignments.row(portion.key(index)) is some(later)
+      and later.route == better[index]
+      and is_versioned(earlier, later)
+  }
+
   claim every flight: Flight {
     state.assignments.sum_change(old state.assignments, row => row.route.flights.count_of(flight))
       == times_flown(better, flight) - times_flown(current, flight)

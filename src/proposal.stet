@@ -10,10 +10,53 @@ import ./route { cost_of, is_workable, Route, times_flown, total_cost }
 pub data Proposal { routes: Map<Tail, List<FlightId>> }
 pub Proposal is Json
 
+// These are the flights that the solver listed for the route's aircraft, or else its own.
+pub spec fn Proposal.gives(self, route: Route, flights: [Flight]) -> Bool {
+  match @routes.get(route.aircraft.tail) {
+    some(ids) => flights.size == ids.size and every i in 0..ids.size { flights[i].id == ids[i] }
+    none => flights == route.flights
+  }
+}
+
+// The proposal is one way to write `proposed`, and it mentions no other aircraft.
+pub spec fn Proposal.describes(self, current: [Route], proposed: [List<Flight>]) -> Bool {
+  proposed.size == current.size
+    and (every i in 0..current.size { @gives(current[i], proposed[i]) })
+    and every tail, _ in @routes {
+      any route in current { route.aircraft.tail == tail }
+    }
+}
+
+spec fn has_flight(routes: [Route], flight: Flight) -> Bool {
+  any route in routes { route.flights.has(flight) }
+}
+
+pub spec fn has_unambiguous_ids(routes: [Route]) -> Bool {
+  every one: Flight, other: Flight {
+    if has_flight(routes, one) and has_flight(routes, other) and one.id == other.id { one == other }
+  }
+}
+
 // Returns the flights that each of the current routes would have. An aircraft that the proposal
 // doesn't mention keeps its own.
 pub fn Proposal.flights_for(self, current: [Route]) -> List<List<Flight>> {
   claim if succeeds { result.size == current.size }
+  claim if succeeds { @describes(current, result) }
+
+  // Whatever rearrangement the solver meant is the one that's found.
+  claim every meant: List<List<Flight>> {
+    if @describes(current, meant)
+        and keeps_every_flight(current, meant)
+        and has_unambiguous_ids(current) {
+      succeeds and result == meant
+    }
+  }
+
+  prove every meant: List<List<Flight>> {
+    if keeps_every_flight(current, meant) { are_among(current, meant) }
+  } by {
+    adds_no_flight(current, meant)
+  }
 
   for tail, _ in @routes {
     if not current.any(route => route.aircraft.tail == tail) {
@@ -23,9 +66,12 @@ pub fn Proposal.flights_for(self, current: [Route]) -> List<List<Flight>> {
     }
   }
 
-  known = Map.of(current.flat_map(route => route.flights), flight => (flight.id, flight))
+  known = flights_by_id(current)
   var proposed = List<List<Flight>>()
-  for route in current {
+  for index, route in current {
+    invariant proposed.size == index and every i in 0..index { @gives(current[i], proposed[i]) }
+    invariant are_among(current, proposed)
+
     proposed.push(match @routes.get(route.aircraft.tail) {
       some(ids) => look_up(ids, known)
       none => route.flights
@@ -35,7 +81,30 @@ pub fn Proposal.flights_for(self, current: [Route]) -> List<List<Flight>> {
   proposed
 }
 
+spec fn are_among(current: [Route], proposed: [List<Flight>]) -> Bool {
+  every flights in proposed {
+    every flight in flights { has_flight(current, flight) }
+  }
+}
+
+fn flights_by_id(routes: [Route]) -> Map<FlightId, Flight> {
+  claim every id: FlightId {
+    if result.get(id) is some(flight) { flight.id == id and has_flight(routes, flight) }
+  }
+
+  claim every flight: Flight {
+    if has_flight(routes, flight) { result.has(flight.id) }
+  }
+
+  Map.of(routes.flat_map(route => route.flights), flight => (flight.id, flight))
+}
+
 fn look_up(ids: [FlightId], known: Map<FlightId, Flight>) -> List<Flight> {
+  claim succeeds == every id in ids { known.has(id) }
+  claim if succeeds {
+    result.size == ids.size and every i in 0..ids.size { known.get(ids[i]) == result[i] }
+  }
+
   ids.map(
     id => known.get(id)
       else fail refuse(422, "unclaimed_flight", `{flight} isn't in this claim.`, [("flight", id)])
@@ -48,7 +117,20 @@ spec fn keeps_every_flight(current: [Route], proposed: [List<Flight>]) -> Bool {
   }
 }
 
-spec fn is_improvement(current: [Route], proposed: [List<Flight>]) -> Bool {
+proof fn adds_no_flight(current: [Route], proposed: [List<Flight>]) {
+  require keeps_every_flight(current, proposed)
+  claim are_among(current, proposed)
+
+  prove every flights in proposed {
+    every flight in flights { has_flight(current, flight) }
+  } by {
+    prove flights.count_of(flight) > 0
+    prove proposed.sum(each => each.count_of(flight)) > 0
+    prove times_flown(current, flight) > 0
+  }
+}
+
+pub spec fn is_improvement(current: [Route], proposed: [List<Flight>]) -> Bool {
   require proposed.size == current.size
 
   keeps_every_flight(current, proposed)
