@@ -4,7 +4,7 @@ import ./fleet { Flight, Tail }
 import ./proposal { has_unambiguous_ids, is_improvement, judge, Proposal }
 import ./refusals { refuse }
 import ./route { cost_of, Route, times_flown }
-import ./state { Assignment, Change, Move, Portion, State }
+import ./state { Assignment, Change, Move, Portion, Schedule, State }
 
 pub data Merged { saving: Int, moves: List<Move> }
 
@@ -50,6 +50,24 @@ pub fn merge(edit state: State, portion: Portion, given: Proposal, now: Moment) 
     }
   }
 
+  // Each move really happened,
+  claim if succeeds and (old state).is_filed_by_tail() {
+    every move in result.moves {
+      move.from != move.to
+        and (old state).assigns(portion.schedule, move.from, move.flight)
+        and state.assigns(portion.schedule, move.to, move.flight)
+    }
+  }
+
+  // and no aircraft gains a flight without one.
+  claim if succeeds and (old state).is_filed_by_tail() {
+    every tail: Text, id: Text {
+      if state.assigns(portion.schedule, tail, id) {
+        (old state).assigns(portion.schedule, tail, id) or is_moved_to(result.moves, tail, id)
+      }
+    }
+  }
+
   // A real improvement is never refused, if its aircraft are unchanged and free.
   claim every routes: List<Route>, meant: List<List<Flight>> {
     if is_usable(old state, portion, now)
@@ -75,6 +93,13 @@ pub fn merge(edit state: State, portion: Portion, given: Proposal, now: Moment) 
   refuse_if_held(state, portion, now)
   improvement = judge(current, given.flights_for(current))
   replace_routes(edit state, portion, current, improvement.routes)
+  prove every tail: Text, id: Text {
+    if (old state).is_filed_by_tail() and is_claimed(portion, (portion.schedule, tail)) {
+      (old state).assigns(portion.schedule, tail, id) == assigns(current, tail, id)
+        and state.assigns(portion.schedule, tail, id) == assigns(improvement.routes, tail, id)
+    }
+  }
+
   Merged { saving: improvement.saving, moves: moves_between(current, improvement.routes) }
 }
 
@@ -146,12 +171,43 @@ fn replace_routes(edit state: State, portion: Portion, current: [Route], better:
   }
 }
 
-fn moves_between(before: [Route], after: [Route]) -> List<Move> {
-  var flown_by = Map<Text, Tail>(), moves = List<Move>()
-  for route in before {
+spec fn assigns(routes: [Route], tail: Str, id: Str) -> Bool {
+  any route in routes { route.aircraft.tail == tail and route.flies(id) }
+}
+
+spec fn is_moved_to(moves: [Move], tail: Str, id: Str) -> Bool {
+  any move in moves { move.flight == id and move.to == tail }
+}
+
+fn tails_by_flight(routes: [Route]) -> Map<Text, Tail> {
+  claim every id: Text {
+    if result.get(id) is some(tail) { assigns(routes, tail, id) }
+  }
+
+  var flown_by = Map<Text, Tail>()
+  for route in routes {
     for flight in route.flights { flown_by[flight.id] = route.aircraft.tail }
   }
 
+  flown_by
+}
+
+fn moves_between(before: [Route], after: [Route]) -> List<Move> {
+  claim every move in result {
+    move.from != move.to
+      and assigns(before, move.from, move.flight)
+      and assigns(after, move.to, move.flight)
+  }
+
+  claim every route in after {
+    every flight in route.flights {
+      assigns(before, route.aircraft.tail, flight.id)
+        or is_moved_to(result, route.aircraft.tail, flight.id)
+    }
+  }
+
+  flown_by = tails_by_flight(before)
+  var moves = List<Move>()
   for route in after {
     for flight in route.flights {
       from = flown_by.get(flight.id) else panic("an improvement has the same flights")
@@ -167,6 +223,20 @@ fn moves_between(before: [Route], after: [Route]) -> List<Move> {
 // the change's number.
 pub fn record(edit state: State, id: Str, merged: Merged, solver: Str, now: Moment) -> Int {
   require state.schedules.has(id)
+
+  // The schedule's cost falls by the saving, and the history's next row says so.
+  claim result == (old state.changes).count_in(:under(id)) + 1
+  claim (old state.schedules).row(id) is some(earlier)
+    and state.schedules.row(id) is some(later)
+    and later.cost == earlier.cost - merged.saving
+    and later == Schedule { ..earlier, cost: later.cost }
+    and state.changes.row((id, result))
+      == Change { at: now, solver, saving: merged.saving, cost: later.cost, moves: merged.moves }
+
+  // No earlier row is replaced.
+  claim (old state.changes).row((id, result)) is none
+    and state.changes.differs_only_at(old state.changes, (id, result))
+    and state.schedules.differs_only_at(old state.schedules, id)
 
   var schedule = state.schedules.get(id) else panic("the schedule is there")
   schedule.cost -= merged.saving

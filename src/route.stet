@@ -45,6 +45,10 @@ pub fn Route.new(take aircraft: Aircraft, take flights: List<Flight>, period: Pe
 
 pub fn Route.cost(self) -> Cost { price(@aircraft, @flights, @period) }
 
+pub spec fn Route.flies(self, id: Str) -> Bool {
+  any flight in @flights { flight.id == id }
+}
+
 pub spec fn times_flown(routes: [Route], flight: Flight) -> Int {
   routes.sum(route => route.flights.count_of(flight))
 }

@@ -53,6 +53,10 @@ pub data Change { at: Moment, solver: Text, saving: Int, cost: Int, moves: List<
 
 // The aircraft whose flights it changed.
 pub fn Change.tails(self) -> List<Tail> {
+  claim every tail: Tail {
+    result.has(tail) == any move in @moves { move.from == tail or move.to == tail }
+  }
+
   var tails = List<Tail>()
   for move in @moves {
     tails.push_unique(move.from)
@@ -79,6 +83,11 @@ pub spec fn State.is_filed_by_tail(self) -> Bool {
   every key: (Text, Text) {
     if @assignments.row(key) is some(row) { row.route.aircraft.tail == key.1 }
   }
+}
+
+// The stored plan gives that flight to that aircraft.
+pub spec fn State.assigns(self, schedule: Str, tail: Str, flight: Str) -> Bool {
+  @assignments.row((schedule, tail)) is some(row) and row.route.flies(flight)
 }
 
 // Returns the plan's cost.
