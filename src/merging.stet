@@ -114,7 +114,7 @@ spec fn is_versioned(earlier: Assignment, later: Assignment) -> Bool {
   later.version == earlier.version + Int(later.route != earlier.route)
 }
 
-spec fn is_claimed(portion: Portion, key: (Text, Text)) -> Bool {
+pub spec fn is_claimed(portion: Portion, key: (Text, Text)) -> Bool {
   any index in 0..portion.aircraft.size { portion.key(index) == key }
 }
 

@@ -4,6 +4,7 @@ import server/store
 import ./calendar { Period }
 import ./fleet { Flight, FlightId, Tail }
 import ./guards
+import ./invariants
 import ./route { cost_of, Route, times_flown, total_cost }
 import ./track_record { Outcome, TrackRecord }
 
@@ -85,6 +86,8 @@ pub spec fn State.is_filed_by_tail(self) -> Bool {
   }
 }
 
+pub proof fn new_state_is_filed_by_tail() { claim State {}.is_filed_by_tail() }
+
 // The stored plan gives that flight to that aircraft.
 pub spec fn State.assigns(self, schedule: Str, tail: Str, flight: Str) -> Bool {
   @assignments.row((schedule, tail)) is some(row) and row.route.flies(flight)
@@ -164,5 +167,14 @@ pub State is saved_state.Stored {
   keeps_members = true
 
   // This runs after every change, whichever route made it. If a rule is broken, nothing is saved.
-  fn rules(before: State, after: State, edit tx: Tx) { guards.check(before, after, edit tx) }
+  fn rules(before: State, after: State, edit tx: Tx) {
+    if not tx.skips_proof {
+      proved require if before.is_filed_by_tail() { after.is_filed_by_tail() }
+      proved require invariants.versions_follow_routes(before, after)
+      proved require invariants.claims_start_fresh(before, after, tx.user_id, tx.now)
+      proved require invariants.changes_need_a_claim(before, after, tx.user_id, tx.now)
+    }
+
+    guards.check(before, after, edit tx)
+  }
 }
