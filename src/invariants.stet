@@ -2,7 +2,8 @@
 // for every route, including any that's added later. They never run. guards.stet has those that do.
 import ./claiming { is_free, is_unchanged }
 import ./merging { is_claimed }
-import ./state { State }
+import ./route { cost_of }
+import ./state { Schedule, State }
 
 // The aircraft was there before and after, and its row changed.
 spec fn is_rerouted(before: State, after: State, key: (Text, Text)) -> Bool {
@@ -53,4 +54,76 @@ pub spec fn changes_need_a_claim(before: State, after: State, caller: Str, now: 
       }
     }
   }
+}
+
+// The price of this schedule's routes has risen by `rise`, and no other schedule's have changed.
+spec fn is_repriced(before: State, after: State, schedule: Str, rise: Int) -> Bool {
+  after.assignments.sum_change(before.assignments, row => cost_of(row.route)) == rise
+    and every key: (Text, Text) {
+      key.0 == schedule or after.assignments.row(key) == before.assignments.row(key)
+    }
+}
+
+// A new schedule's costs are the price of its routes.
+pub spec fn uploads_are_priced(before: State, after: State) -> Bool {
+  every id: Text {
+    if before.schedules.row(id) is none and after.schedules.row(id) is some(added) {
+      added.uploaded_cost == added.cost and is_repriced(before, after, id, added.cost)
+    }
+  }
+}
+
+// After that only its `cost` changes, which falls by just as much as the price of its routes.
+pub spec fn costs_only_fall(before: State, after: State) -> Bool {
+  every id: Text {
+    if before.schedules.row(id) is some(earlier)
+        and after.schedules.row(id) is some(later)
+        and later != earlier {
+      later == Schedule { ..earlier, cost: later.cost }
+        and later.cost < earlier.cost
+        and is_repriced(before, after, id, later.cost - earlier.cost)
+    }
+  }
+}
+
+// No route is added, changed or removed unless its schedule is, or gets cheaper.
+pub spec fn changes_save_money(before: State, after: State) -> Bool {
+  every key: (Text, Text) {
+    if before.schedules.row(key.0) is some(earlier) and after.schedules.row(key.0) is some(later) {
+      later.cost < earlier.cost or after.assignments.row(key) == before.assignments.row(key)
+    }
+  }
+}
+
+// A schedule's history gains a row just when its cost changes, and that row's saving is the fall.
+// No other row changes, so the savings add up to the whole fall since the upload.
+pub spec fn history_follows_cost(before: State, after: State) -> Bool {
+  every id: Text, number: Int {
+    if after.schedules.row(id) is some(later) {
+      (was, now) = (before.changes.row((id, number)), after.changes.row((id, number)))
+      fall = (before.schedules.row(id)?.cost else later.cost) - later.cost
+      if fall != 0 and number == before.changes.count_in(:under(id)) + 1 {
+        was is none and now is some(change) and change.saving == fall and change.cost == later.cost
+      } else {
+        now == was
+      }
+    }
+  }
+}
+
+// Removing a schedule leaves nothing of it behind.
+pub spec fn has_no_orphans(state: State) -> Bool {
+  (every key: (Text, Text) {
+    state.assignments.row(key) is none or state.schedules.row(key.0) is not none
+  })
+    and (every key: (Text, Int) {
+      state.changes.row(key) is none or state.schedules.row(key.0) is not none
+    })
+    and every id: Text {
+      if state.claims.row(id) is some(portion) { state.schedules.row(portion.schedule) is not none }
+    }
+}
+
+pub proof fn new_state_is_valid() {
+  claim State {}.is_filed_by_tail() and has_no_orphans(State {})
 }

@@ -8,17 +8,27 @@ import ./stays { stay_before }
 spec fn is_maintained_before(
   aircraft: Aircraft,
   flights: [Flight],
-  night: Span,
+  night_begins: Int,
   index: Int,
 ) -> Bool {
   require 0 <= index <= flights.size
 
   airport = if index == 0 { aircraft.starts_at } else { flights[index - 1].to }
-  begun = if index == 0 { night.from } else { max(flights[index - 1].arrives.minute, night.from) }
+  begun = if index == 0 {
+    night_begins
+  } else {
+    max(flights[index - 1].arrives.minute, night_begins)
+  }
+
   finished = begun + aircraft.model.maintenance_minutes
   aircraft.model.maintenance_bases.has(airport)
-    and finished <= night.until
+    and finished <= night_begins + 8 * 60
     and (index == flights.size or finished <= flights[index].departs.minute)
+}
+
+// 22:00 in India is 16:30 in UTC.
+spec fn evening_of(period: Period, day: Int) -> Int {
+  (period.first_day.day_number() + day) * 24 * 60 + 16 * 60 + 30
 }
 
 pub spec fn is_maintained(
@@ -28,7 +38,7 @@ pub spec fn is_maintained(
   night: Int,
 ) -> Bool {
   0 <= night < period.days and any index in 0..=flights.size {
-    is_maintained_before(aircraft, flights, period.night(night), index)
+    is_maintained_before(aircraft, flights, evening_of(period, night), index)
   }
 }
 

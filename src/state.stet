@@ -86,8 +86,6 @@ pub spec fn State.is_filed_by_tail(self) -> Bool {
   }
 }
 
-pub proof fn new_state_is_filed_by_tail() { claim State {}.is_filed_by_tail() }
-
 // The stored plan gives that flight to that aircraft.
 pub spec fn State.assigns(self, schedule: Str, tail: Str, flight: Str) -> Bool {
   @assignments.row((schedule, tail)) is some(row) and row.route.flies(flight)
@@ -123,6 +121,8 @@ pub fn State.add_schedule(
       == times_flown(routes, flight)
   }
 
+  claim @assignments.sum_change(old @assignments, row => cost_of(row.route)) == result
+
   uploaded_cost = total_cost(routes)
   @schedules.insert(id, Schedule {
     name,
@@ -132,7 +132,10 @@ pub fn State.add_schedule(
     cost: uploaded_cost,
   })
 
-  for route in routes {
+  for index, route in routes {
+    invariant @assignments.sum_change(old @assignments, row => cost_of(row.route))
+      == routes[..index].sum(done => cost_of(done))
+
     @assignments.insert((id, route.aircraft.tail), Assignment { route })
   }
 
@@ -170,6 +173,11 @@ pub State is saved_state.Stored {
   fn rules(before: State, after: State, edit tx: Tx) {
     if not tx.skips_proof {
       proved require if before.is_filed_by_tail() { after.is_filed_by_tail() }
+      proved require if invariants.has_no_orphans(before) { invariants.has_no_orphans(after) }
+      proved require invariants.uploads_are_priced(before, after)
+      proved require invariants.costs_only_fall(before, after)
+      proved require invariants.changes_save_money(before, after)
+      proved require invariants.history_follows_cost(before, after)
       proved require invariants.versions_follow_routes(before, after)
       proved require invariants.claims_start_fresh(before, after, tx.user_id, tx.now)
       proved require invariants.changes_need_a_claim(before, after, tx.user_id, tx.now)
