@@ -1,6 +1,8 @@
 // The rules in NOTES.md, as statements about one change to the store. `State.rules` has them proved
 // for every route, including any that's added later. They never run. guards.stet has those that do.
 import ./claiming { is_free, is_unchanged }
+import ./coverage
+import ./fleet { Flight }
 import ./merging { is_claimed }
 import ./route { cost_of }
 import ./state { Schedule, State }
@@ -52,6 +54,16 @@ pub spec fn changes_need_a_claim(before: State, after: State, caller: Str, now: 
           and after.claims.row(id) is none
           and after.claims.differs_only_at(before.claims, id)
       }
+    }
+  }
+}
+
+// No schedule gains or loses a flight, or has one altered.
+pub spec fn flights_are_kept(before: State, after: State) -> Bool {
+  every id: Text, flight: Flight {
+    if before.schedules.row(id) is not none and after.schedules.row(id) is not none {
+      coverage.is_flown(after.assignments, id, flight)
+        == coverage.is_flown(before.assignments, id, flight)
     }
   }
 }
@@ -125,5 +137,7 @@ pub spec fn has_no_orphans(state: State) -> Bool {
 }
 
 pub proof fn new_state_is_valid() {
-  claim State {}.is_filed_by_tail() and has_no_orphans(State {})
+  claim State {}.is_filed_by_tail()
+    and has_no_orphans(State {})
+    and coverage.repeats_no_flight(State {}.assignments)
 }

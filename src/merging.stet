@@ -1,5 +1,6 @@
 // Merges an improvement into a schedule's plan, and records it.
 import ./claiming { are_current, held_tails, is_free, is_unchanged, unchanged_routes }
+import ./coverage { is_covered_alike, repeats_no_flight }
 import ./fleet { Flight, Tail }
 import ./proposal { has_unambiguous_ids, is_improvement, judge, Proposal }
 import ./refusals { refuse }
@@ -22,6 +23,16 @@ pub fn merge(edit state: State, portion: Portion, given: Proposal, now: Moment) 
     result.saving > 0
       and state.assignments.sum_change(old state.assignments, row => cost_of(row.route))
         == -result.saving
+  }
+
+  claim if succeeds {
+    every flight: Flight {
+      is_covered_alike(old state.assignments, state.assignments, portion.schedule, flight)
+    }
+  }
+
+  claim if succeeds and repeats_no_flight(old state.assignments) {
+    repeats_no_flight(state.assignments)
   }
 
   // None of the aircraft had changed since the claim, and no claim was holding one.
@@ -73,7 +84,7 @@ pub fn merge(edit state: State, portion: Portion, given: Proposal, now: Moment) 
     if is_usable(old state, portion, now)
         and routes.size == portion.aircraft.size
         and are_current(old state, portion, routes)
-        and has_unambiguous_ids(routes)
+        and repeats_no_flight(old state.assignments)
         and given.describes(routes, meant)
         and is_improvement(routes, meant) {
       succeeds
@@ -90,6 +101,10 @@ pub fn merge(edit state: State, portion: Portion, given: Proposal, now: Moment) 
     }
   }
 
+  prove if repeats_no_flight(state.assignments) { has_unambiguous_ids(current) } by {
+    coverage.ids_are_unambiguous(state, portion, current)
+  }
+
   refuse_if_held(state, portion, now)
   improvement = judge(current, given.flights_for(current))
   replace_routes(edit state, portion, current, improvement.routes)
@@ -98,6 +113,17 @@ pub fn merge(edit state: State, portion: Portion, given: Proposal, now: Moment) 
       (old state).assigns(portion.schedule, tail, id) == assigns(current, tail, id)
         and state.assigns(portion.schedule, tail, id) == assigns(improvement.routes, tail, id)
     }
+  }
+
+  prove every flight: Flight {
+    is_covered_alike(old state.assignments, state.assignments, portion.schedule, flight)
+  } by {
+    coverage.kept_by_rerouting(old state, state, portion, current, improvement.routes, flight)
+  }
+
+  prove if repeats_no_flight(old state.assignments) { repeats_no_flight(state.assignments) } by {
+    prove coverage.has_each_id_once(old state.assignments, portion.schedule)
+    coverage.kept_elsewhere(old state.assignments, state.assignments, portion.schedule)
   }
 
   Merged { saving: improvement.saving, moves: moves_between(current, improvement.routes) }

@@ -27,7 +27,7 @@ pub spec fn Proposal.describes(self, current: [Route], proposed: [List<Flight>])
     }
 }
 
-spec fn has_flight(routes: [Route], flight: Flight) -> Bool {
+pub spec fn has_flight(routes: [Route], flight: Flight) -> Bool {
   any route in routes { route.flights.has(flight) }
 }
 

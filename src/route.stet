@@ -4,7 +4,7 @@ import server/store
 import ./calendar { Period }
 import ./connections { connects, first_miss, Miss }
 import ./costs { Cost, price, true_cost }
-import ./fleet { Aircraft, Flight, Tail }
+import ./fleet { Aircraft, Flight, FlightId, Tail }
 import ./maintenance { first_overdue_night, is_never_overdue }
 
 pub spec fn is_workable(aircraft: Aircraft, flights: [Flight], period: Period) -> Bool {
@@ -51,6 +51,14 @@ pub spec fn Route.flies(self, id: Str) -> Bool {
 
 pub spec fn times_flown(routes: [Route], flight: Flight) -> Int {
   routes.sum(route => route.flights.count_of(flight))
+}
+
+pub spec fn times_listed(routes: [Route], id: Str) -> Int {
+  routes.sum(route => route.flights.count(flight => flight.id == id))
+}
+
+pub spec fn has_distinct_ids(routes: [Route]) -> Bool {
+  every id: FlightId { times_listed(routes, id) <= 1 }
 }
 
 pub spec fn cost_of(route: Route) -> Int { true_cost(route.aircraft, route.flights, route.period) }

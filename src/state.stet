@@ -2,10 +2,11 @@
 import server/saved_state { Tx }
 import server/store
 import ./calendar { Period }
+import ./coverage { repeats_no_flight }
 import ./fleet { Flight, FlightId, Tail }
 import ./guards
 import ./invariants
-import ./route { cost_of, Route, times_flown, total_cost }
+import ./route { cost_of, has_distinct_ids, Route, times_flown, total_cost }
 import ./track_record { Outcome, TrackRecord }
 
 pub type ScheduleName = Text where 1 <= it.char_count() <= 200
@@ -100,6 +101,7 @@ pub fn State.add_schedule(
   routes: [Route],
   now: Moment,
 ) -> Int {
+  proved require has_distinct_ids(routes)
   claim result == routes.sum(route => cost_of(route))
   claim (old @schedules).row(id) is none and @schedules.differs_only_at(old @schedules, id)
   claim @schedules.row(id)
@@ -123,6 +125,9 @@ pub fn State.add_schedule(
 
   claim @assignments.sum_change(old @assignments, row => cost_of(row.route)) == result
 
+  spec is_sound = invariants.has_no_orphans(old self) and repeats_no_flight(old @assignments)
+  claim if is_sound { repeats_no_flight(@assignments) }
+
   uploaded_cost = total_cost(routes)
   @schedules.insert(id, Schedule {
     name,
@@ -137,6 +142,11 @@ pub fn State.add_schedule(
       == routes[..index].sum(done => cost_of(done))
 
     @assignments.insert((id, route.aircraft.tail), Assignment { route })
+  }
+
+  prove if is_sound { repeats_no_flight(@assignments) } by {
+    coverage.kept_by_storing(@assignments, id, routes)
+    coverage.kept_elsewhere(old @assignments, @assignments, id)
   }
 
   uploaded_cost
@@ -174,6 +184,12 @@ pub State is saved_state.Stored {
     if not tx.skips_proof {
       proved require if before.is_filed_by_tail() { after.is_filed_by_tail() }
       proved require if invariants.has_no_orphans(before) { invariants.has_no_orphans(after) }
+      proved require if invariants.has_no_orphans(before)
+          and repeats_no_flight(before.assignments) {
+        repeats_no_flight(after.assignments)
+      }
+
+      proved require invariants.flights_are_kept(before, after)
       proved require invariants.uploads_are_priced(before, after)
       proved require invariants.costs_only_fall(before, after)
       proved require invariants.changes_save_money(before, after)

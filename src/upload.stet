@@ -3,7 +3,7 @@ import json { Json }
 import ./calendar { Days, FirstDay, Period, Time }
 import ./fleet { Aircraft, AircraftType, Airport, Code, Flight, Nights, Tail }
 import ./refusals { refuse }
-import ./route { is_workable, Route }
+import ./route { has_distinct_ids, is_workable, Route }
 import ./state { ScheduleName }
 
 pub const max_aircraft = 1_000
@@ -79,11 +79,7 @@ pub fn Upload.routes(self) -> List<Route> {
 
   // No aircraft has two routes, and no flight is flown twice.
   claim if succeeds { result.all_distinct(route => route.aircraft.tail) }
-  claim if succeeds {
-    every id: Code {
-      result.sum(route => route.flights.count(flight => flight.id == id)) <= 1
-    }
-  }
+  claim if succeeds { has_distinct_ids(result) }
 
   ids = flight_ids(@aircraft)
   if ids.size > max_flights {
