@@ -57,6 +57,15 @@ data ClaimView is Json {
 }
 
 fn view_claim(state: State, id: Str, portion: Portion) -> ClaimView {
+  // The solver is shown the stored routes, and only at the versions that the claim records.
+  claim if succeeds {
+    result.routes.size == portion.aircraft.size and every index, claimed in portion.aircraft {
+      state.assignments.row((portion.schedule, claimed.tail)) is some(row)
+        and row.version == claimed.version
+        and result.routes[index].shows(row.route)
+    }
+  }
+
   current = claiming.unchanged_routes(state, portion)
   routes = current.map(route => views.of_route(route))
   ClaimView {

@@ -36,6 +36,9 @@ pub fn Portion.tails(self) -> List<Tail> { @aircraft.map(claimed => claimed.tail
 pub fn Portion.key(self, index: Int) -> (Text, Text) {
   require 0 <= index < @aircraft.size
 
+  // The code and its claims both call this, so only this claim would notice a slip in it.
+  claim result.0 == @schedule and result.1 == @aircraft[index].tail
+
   (@schedule, @aircraft[index].tail)
 }
 
