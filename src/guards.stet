@@ -68,6 +68,12 @@ pub fn check(before: State, after: State, edit tx: Tx) {
 
   tx.guard_rule("no two claims hold one aircraft", are_separate)
 
+  are_claims_kept = claims.all_old_rows(before.claims, portion => {
+    portion.solver == tx.user_id or tx.role >= Role.planner.rank
+  })
+
+  tx.guard_rule("only its solver or a planner ends a claim", are_claims_kept)
+
   are_holds_kept = assignments.all_changes(before.assignments, ((id, tail), was, _) => {
     was is none or holders(after, id, tail, tx.now) == 0
   })

@@ -169,3 +169,18 @@ test "a hold keeps others off until it lapses" {
     expect claimed_twice is none and changed is none
   }
 }
+
+test "one solver can't end another's claim" {
+  (caller, role, is_allowed) =
+    each(("uday", Role.solver, true), ("priya", Role.planner, true), ("ravi", Role.solver, false))
+  var before = State {}
+  hold(edit before, "first", today + 1h)
+  var after = copy before, tx = saved_state.fake_tx(caller, today, role.rank)
+  after.claims.remove("first")
+  saved_state.run_rules(before, after, edit tx)
+  if is_allowed {
+    expect tx.broken_rule is none
+  } else {
+    expect tx.broken_rule?.text() == "only its solver or a planner ends a claim"
+  }
+}
