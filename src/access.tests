@@ -1,7 +1,8 @@
-// These two find every route by themselves, including any that's added later.
+// These find every route by themselves, including any that's added later.
 import server/access_test { Customer }
 import server/request_search
-import server/scenarios
+import server/scenarios { Reply, TestClient, anonymous }
+import server/two_worlds
 import ./scenes {
   admin, appoint, claimed_path, log_in, monday, sign_up, swap, uploaded_path, with_server,
 }
@@ -37,4 +38,42 @@ test "solvers are kept from each other's claims, and from the planners' routes" 
 test "no sequence of requests breaks a rule" (seed: request_search.Seed) {
   set_time_limit(5m)
   request_search.run(with_server, seed, set_up_solver)
+}
+
+test "those who haven't been admitted can't tell that a schedule exists" {
+  set_time_limit(5m)
+  two_worlds.run(with_server, worlds => {
+    (planner, outsiders) = (admin(), [sign_up("nita"), anonymous()])
+    claimed = worlds.secretly(
+      owner: planner,
+      outsiders: outsiders,
+      () => improve_and_claim(planner, uploaded_path(planner, monday())),
+    )
+    for outsider in outsiders {
+      _ = outsider.post("/claims/{claimed.text_at("id")}/proposal", swap)
+    }
+  })
+}
+
+test "a solver can't tell which of the others saved money, or holds a claim" {
+  set_time_limit(5m)
+  two_worlds.run(with_server, worlds => {
+    [ravi, uday, zoya] = [
+      appoint("ravi", "solver"),
+      appoint("uday", "solver"),
+      appoint("zoya", "solver"),
+    ]
+    schedule = uploaded_path(admin(), monday())
+    _ = worlds.secretly_either(
+      owner: ravi,
+      outsiders: [zoya],
+      () => improve_and_claim(ravi, schedule),
+      () => improve_and_claim(uday, schedule),
+    )
+  })
+}
+
+fn improve_and_claim(solver: TestClient, schedule: Str) -> Reply {
+  expect solver.post("{claimed_path(solver, schedule)}/proposal", swap).status() == 201
+  solver.post("{schedule}/claims", `{}`)
 }
