@@ -143,6 +143,9 @@ pub fn choose_free(
 }
 
 pub fn open(edit state: State, id: Str, portion: Portion) {
+  claim succeeds == ((old state.claims).rows_with(it => it.solver, portion.solver).size() < 50)
+  claim if succeeds { state.claims.row(id) == portion }
+
   if state.claims.count_by(it => it.solver, portion.solver) >= max_open_claims {
     fail refuse(409, "too_many_claims", "You have 50 open claims. Release one first.")
   }

@@ -14,6 +14,15 @@ spec fn is_rerouted(before: State, after: State, key: (Text, Text)) -> Bool {
     and later != earlier
 }
 
+// No aircraft joins or leaves a schedule, so none can come back with an old version.
+pub spec fn fleets_are_kept(before: State, after: State) -> Bool {
+  every key: (Text, Text) {
+    if before.schedules.row(key.0) is not none and after.schedules.row(key.0) is not none {
+      (after.assignments.row(key) is none) == (before.assignments.row(key) is none)
+    }
+  }
+}
+
 // An aircraft only gets new flights, and always gets a higher version with them. So one that still
 // has the version that was claimed hasn't changed since.
 pub spec fn versions_follow_routes(before: State, after: State) -> Bool {
@@ -98,7 +107,7 @@ pub spec fn costs_only_fall(before: State, after: State) -> Bool {
   }
 }
 
-// No route is added, changed or removed unless its schedule is, or gets cheaper.
+// A schedule's routes don't change unless it gets cheaper.
 pub spec fn changes_save_money(before: State, after: State) -> Bool {
   every key: (Text, Text) {
     if before.schedules.row(key.0) is some(earlier) and after.schedules.row(key.0) is some(later) {
@@ -126,7 +135,8 @@ pub spec fn history_follows_cost(before: State, after: State) -> Bool {
 // Removing a schedule leaves nothing of it behind.
 pub spec fn has_no_orphans(state: State) -> Bool {
   (every key: (Text, Text) {
-    state.assignments.row(key) is none or state.schedules.row(key.0) is not none
+    (state.assignments.row(key) is none and state.records.row(key) is none)
+      or state.schedules.row(key.0) is not none
   })
     and (every key: (Text, Int) {
       state.changes.row(key) is none or state.schedules.row(key.0) is not none

@@ -185,6 +185,7 @@ pub State is saved_state.Stored {
   // This runs after every change, whichever route made it. If a rule is broken, nothing is saved.
   fn rules(before: State, after: State, edit tx: Tx) {
     if not tx.skips_proof {
+      // A new store starts out with these three, so they always hold. Other claims rely on them.
       proved require if before.is_filed_by_tail() { after.is_filed_by_tail() }
       proved require if invariants.has_no_orphans(before) { invariants.has_no_orphans(after) }
       proved require if invariants.has_no_orphans(before)
@@ -192,11 +193,17 @@ pub State is saved_state.Stored {
         repeats_no_flight(after.assignments)
       }
 
+      // Rule 1 in NOTES.md. Route's own claims are rules 2 and 3.
       proved require invariants.flights_are_kept(before, after)
+
+      // Rules 4 and 7.
       proved require invariants.uploads_are_priced(before, after)
       proved require invariants.costs_only_fall(before, after)
       proved require invariants.changes_save_money(before, after)
       proved require invariants.history_follows_cost(before, after)
+
+      // Rules 5 and 6.
+      proved require invariants.fleets_are_kept(before, after)
       proved require invariants.versions_follow_routes(before, after)
       proved require invariants.claims_start_fresh(before, after, tx.user_id, tx.now)
       proved require invariants.changes_need_a_claim(before, after, tx.user_id, tx.now)
