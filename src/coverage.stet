@@ -101,22 +101,12 @@ pub proof fn kept_by_rerouting(
   }
 }
 
-// Two different flights with one id would both count toward that id.
-proof fn counts_within_id(flights: [Flight], one: Flight, other: Flight) {
-  require one.id == other.id
-  claim flights.count_of(one) + (if one == other { 0 } else { flights.count_of(other) })
-    <= flights.count(flight => flight.id == one.id)
-}
-
 proof fn flown_within_id(routes: [Route], one: Flight, other: Flight) {
   require one.id == other.id
   claim times_flown(routes, one) + (if one == other { 0 } else { times_flown(routes, other) })
     <= times_listed(routes, one.id)
 
-  if routes.last() is some(last) {
-    flown_within_id(routes[..routes.size - 1], one, other)
-    counts_within_id(last.flights, one, other)
-  }
+  if routes.last() is some(last) { flown_within_id(routes[..routes.size - 1], one, other) }
 }
 
 // Each of the schedule's routes is one of these, stored under its own tail.
@@ -134,17 +124,15 @@ pub proof fn kept_by_storing(plans: Plans, schedule: Str, routes: [Route]) {
 
   prove every flight: Flight { is_unrepeated(plans, schedule, flight) } by {
     flown_within_id(routes, flight, flight)
-    times_flown_by_route(routes, flight)
   }
 
+  // Two different flights with one id would make that id's count 2.
   prove every one: Flight, other: Flight {
     if is_flown(plans, schedule, one) and is_flown(plans, schedule, other) and one.id == other.id {
       one == other
     }
   } by {
     flown_within_id(routes, one, other)
-    times_flown_by_route(routes, one)
-    times_flown_by_route(routes, other)
   }
 }
 
@@ -153,13 +141,6 @@ pub proof fn kept_elsewhere(before: Plans, after: Plans, schedule: Str) {
   require repeats_no_flight(before), has_each_id_once(after, schedule)
   require every key: (Text, Text) { key.0 == schedule or after.row(key) == before.row(key) }
   claim repeats_no_flight(after)
-
-  prove every other: Text {
-    if other != schedule { has_each_id_once(after, other) }
-  } by {
-    prove has_each_id_once(before, other)
-    prove every flight: Flight { is_covered_alike(before, after, other, flight) }
-  }
 }
 
 pub proof fn ids_are_unambiguous(state: State, portion: Portion, current: [Route]) {
@@ -167,7 +148,4 @@ pub proof fn ids_are_unambiguous(state: State, portion: Portion, current: [Route
   claim has_unambiguous_ids(current)
 
   prove has_each_id_once(state.assignments, portion.schedule)
-  prove every flight: Flight {
-    if has_flight(current, flight) { is_flown(state.assignments, portion.schedule, flight) }
-  }
 }

@@ -95,11 +95,6 @@ pub fn merge(edit state: State, portion: Portion, given: Proposal, now: Moment) 
   claim if fails { identical(state, old state) }
 
   current = unchanged_routes(state, portion)
-  prove every routes: List<Route> {
-    if routes.size == current.size and are_current(state, portion, routes) {
-      identical(routes, current)
-    }
-  }
 
   prove if repeats_no_flight(state.assignments) { has_unambiguous_ids(current) } by {
     coverage.ids_are_unambiguous(state, portion, current)

@@ -54,8 +54,6 @@ pub fn Proposal.flights_for(self, current: [Route]) -> List<List<Flight>> {
 
   prove every meant: List<List<Flight>> {
     if keeps_every_flight(current, meant) { are_among(current, meant) }
-  } by {
-    adds_no_flight(current, meant)
   }
 
   for tail, _ in @routes {
@@ -70,7 +68,6 @@ pub fn Proposal.flights_for(self, current: [Route]) -> List<List<Flight>> {
   var proposed = List<List<Flight>>()
   for index, route in current {
     invariant proposed.size == index and every i in 0..index { @gives(current[i], proposed[i]) }
-    invariant are_among(current, proposed)
 
     proposed.push(match @routes.get(route.aircraft.tail) {
       some(ids) => look_up(ids, known)
@@ -114,19 +111,6 @@ fn look_up(ids: [FlightId], known: Map<FlightId, Flight>) -> List<Flight> {
 spec fn keeps_every_flight(current: [Route], proposed: [List<Flight>]) -> Bool {
   every flight: Flight {
     proposed.sum(flights => flights.count_of(flight)) == times_flown(current, flight)
-  }
-}
-
-proof fn adds_no_flight(current: [Route], proposed: [List<Flight>]) {
-  require keeps_every_flight(current, proposed)
-  claim are_among(current, proposed)
-
-  prove every flights in proposed {
-    every flight in flights { has_flight(current, flight) }
-  } by {
-    prove flights.count_of(flight) > 0
-    prove proposed.sum(each => each.count_of(flight)) > 0
-    prove times_flown(current, flight) > 0
   }
 }
 
