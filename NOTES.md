@@ -22,7 +22,8 @@
 
 ## Other rules
 - The service serves one airline. Every planner sees every schedule, and every solver may claim in
-  any of them, so a solver who keeps claiming can learn a schedule's demand and fares.
+  any of them, so a solver who keeps claiming can learn a schedule's demand and fares. A solver isn't
+  told who else holds an aircraft, or who changed it.
 - Two routes meet if their aircraft are on the ground at one airport in the same minute, and at
   least one has a flight still to come. In a group, each aircraft meets at least one other, and all
   are linked.

@@ -82,30 +82,63 @@ aircraft and 50,000 flights. Money is in whole rupees. Times are in whole minute
   costs `cost_per_night_away`.
 
 ## What's proved
-These hold for every input. They take the store's word that it returns the rows that were put in it.
+The proofs take the store's word that it returns the rows that were put in it. They don't show that
+a request finishes: it could still panic, or run out of time or memory.
+
+**Of every write,** by any route, including one that's added later (src/invariants.stet):
 - Every stored route can be flown: its aircraft is at the right airport with time to turn around,
-  and is never overdue for maintenance. The dates and hours of the nights are only tested.
-- An accepted upload lists no flight id twice, and gives each aircraft the flights listed for it.
+  and is never overdue for maintenance.
+- Every flight has exactly one aircraft. A schedule starts with each flight id once, and never
+  gains, loses, repeats or alters a flight. Its aircraft keep everything but their flights.
+- A schedule's cost starts as the price of its routes. They change only if that price falls, and the
+  cost falls by just as much. Nothing else about the schedule changes, `uploaded_cost` included.
+- Each fall adds one row to the history, with that saving and the new cost. No other row is added,
+  edited or removed while the schedule exists.
+- A new claim gets no aircraft that another holds, and records each one's current version. A version
+  goes up by one when its aircraft's flights change, and never otherwise.
+- An aircraft changes only by using up the caller's own claim on it, if all of that claim's aircraft
+  still have their versions and no other claim holds it.
+- Removing a schedule leaves none of its routes, claims, history or track records.
+
+"Each flight id once" and the last of those are proved from an empty store on. Rows that an earlier
+release saved aren't checked again for them.
+
+**Of the functions that the routes call:**
+- An upload that has been read is accepted if, and only if, it has at most 50,000 flights, repeats
+  no flight id, tail or type, and each aircraft has a listed type and can fly its flights, which
+  depart on the schedule's days. Where those days begin and end is only tested.
+- Each aircraft is stored with its uploaded type, `starts_at`, `ready`, `nights_away` and flights.
 - A route's price is what the list above says.
-- The check of a rearrangement passes if, and only if, it has exactly the claim's flights, can be
-  flown and is strictly cheaper. Looking up the proposal's flight ids is only tested.
-- A merge changes only the claimed aircraft, leaves every flight flown as often as before, and
-  lowers the plan's cost by exactly the saving that it returns.
-- A merge happens only if each aircraft still has the version that was claimed, and no other claim
-  holds it.
-- A new claim gets no aircraft that another holds.
-- A group that's chosen from the free aircraft is linked by routes that meet, and one is found
-  whenever any two of them meet.
+- A hold lasts until `held_until`, and no longer.
+- A group has from 2 to `size` free aircraft, linked by stored routes that meet, and one is found
+  whenever two free aircraft meet. When a stay at an airport begins and ends is only tested, and so
+  is that a group is as large as it can be.
+- A claim is opened unless its solver has 50 already. It shows the stored routes and their prices,
+  and only while they have the versions that it recorded.
+- A merge gives each claimed aircraft the flights that the solver listed for it, in that order, or
+  leaves it its own if it isn't mentioned. It changes no other aircraft, and nothing if it refuses.
+- A merge refuses no proposal that has exactly the claim's flights on the claim's aircraft, can be
+  flown and is strictly cheaper, if those aircraft are unchanged and no other claim holds one.
+- Each move that's recorded really happened, and no aircraft gains a flight without one. That no
+  move is listed twice is only tested.
 
 ## What's checked on every write
-The store refuses any change that drops, repeats or alters a flight, changes a route without a new
-version, changes a held aircraft, gives one aircraft to two claims, changes a plan without making
-it cheaper, records a saving that isn't the real one, or rewrites the history.
+As the server runs, the store refuses a change by anyone but a planner that adds or removes a
+schedule, or ends someone else's claim. Those two aren't proved.
+
+It also checks most of what's proved of every write (src/guards.stet). It refuses a change that
+drops, repeats or alters a flight, misprices a new schedule, edits more of one than its cost,
+changes a route without a new version, changes a held aircraft, gives one aircraft to two claims,
+changes a plan without making it cheaper, records a saving or a cost that isn't the real one, or
+rewrites the history.
 
 ## What's only tested
-- Who may use each route, and that solvers can't reach each other's claims.
+- Who may use each route, and that solvers can't read each other's claims.
+- That no reply tells a newcomer that a schedule exists, or a solver which of the others made a
+  change or holds a claim.
 - That past success steers the choice of groups.
-- The replies, and the moves in the history. Random runs of the whole service are compared with a
-  plain model of the rules.
+- Reading a request, passing it to the functions above, and writing the reply. Random runs of the
+  whole service, with three solvers, are compared with a plain model of the rules: its groups,
+  holds, refusals, plan and history.
 - That crashes, disk faults, retries and races leave a merge whole or absent.
 - The largest schedule, on the built program, with four solvers at once.
