@@ -1,6 +1,6 @@
 // The rules in NOTES.md, as statements about one change to the store. `State.rules` has them proved
 // for every route, including any that's added later. They never run. guards.stet has those that do.
-import ./claiming { is_free, is_unchanged }
+import ./claiming { holds, is_free, is_unchanged }
 import ./coverage
 import ./fleet { Flight }
 import ./merging { is_claimed }
@@ -45,6 +45,9 @@ pub spec fn claims_start_fresh(before: State, after: State, caller: Str, now: Mo
         and every index, claimed in portion.aircraft {
           is_unchanged(after, portion, index)
             and is_free(before, portion.schedule, claimed.tail, now)
+            and every other: Text {
+              other == id or not holds(after, other, portion.schedule, claimed.tail, now)
+            }
         }
     }
   }
