@@ -35,3 +35,13 @@ test "members are listed a page at a time" {
     expect priya.get("/members?from={first.text_at("next")}").text_at("members.0.name") == "priya"
   })
 }
+
+test "someone who joined under an email address can be admitted and dismissed" {
+  with_server(() => {
+    ravi = sign_up("ravi@example.com")
+    expect give_role(admin(), "ravi@example.com", "solver").status() == 200
+    expect ravi.get("/schedules").status() == 200
+    expect give_role(admin(), "ravi@example.com", "newcomer").status() == 200
+    expect ravi.get("/schedules").status() == 403
+  })
+}
