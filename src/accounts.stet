@@ -51,7 +51,8 @@ data NewRole is Json { role: Role }
 // The library lets a caller give roles up to their own, and only to those below them.
 fn set_role(planner: Planner, request: Request, name: Str, new: NewRole) -> Response {
   database.write(request, planner, (state, tx) => {
-    member = error.found(tx.members.by_name(name))
+    // Nobody's name is verified here, so an email address is found like any other name.
+    member = error.found(tx.members.any_by_name(name))
     members.set_role(edit tx, member.id, new.role.rank, members.as_staff(planner), database)
     if new.role is :newcomer { claiming.release_all(edit state, member.id) }
     tx.withhold_stored_responses(member.id)
