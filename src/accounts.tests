@@ -1,5 +1,5 @@
 import server/scenarios
-import ./scenes { admin, appoint, give_role, sign_up, with_server }
+import ./scenes { admin, appoint, give_role, monday, sign_up, uploaded_path, with_server }
 
 with scenarios
 
@@ -43,5 +43,16 @@ test "someone who joined under an email address can be admitted and dismissed" {
     expect ravi.get("/schedules").status() == 200
     expect give_role(admin(), "ravi@example.com", "newcomer").status() == 200
     expect ravi.get("/schedules").status() == 403
+  })
+}
+
+test "a retry gets its first reply, though its solver has been promoted since" {
+  with_server(() => {
+    ravi = appoint("ravi", "solver").with_header("idempotency-key", "first claim")
+    claims = "{uploaded_path(admin(), monday())}/claims"
+    first = ravi.post(claims, `{}`)
+    expect give_role(admin(), "ravi", "planner").status() == 200
+    retry = ravi.post(claims, `{}`)
+    expect retry.status() == 201 and retry.body == first.body
   })
 }
