@@ -56,3 +56,19 @@ test "a retry gets its first reply, though its solver has been promoted since" {
     expect retry.status() == 201 and retry.body == first.body
   })
 }
+
+test "only losing a role withholds earlier replies, even once it's given back" {
+  (before, after) = (each(Role.solver, Role.planner), each(Role.all))
+  with_server(() => {
+    ravi = appoint("ravi", before.name).with_header("idempotency-key", "first claim")
+    claims = "{uploaded_path(admin(), monday())}/claims"
+    first = ravi.post(claims, `{}`)
+    expect give_role(admin(), "ravi", after.name).status() == 200
+    if after.rank < before.rank {
+      expect give_role(admin(), "ravi", before.name).status() == 200
+      expect ravi.post(claims, `{}`).text_at("error") == "already_done"
+    } else {
+      expect ravi.post(claims, `{}`).body == first.body
+    }
+  })
+}
