@@ -36,6 +36,8 @@
 - An accepted proposal ends its claim. A refused one changes nothing, and leaves the claim open.
 - A claim stays open after its hold lapses, until it's used or released. A solver may have 50 open.
   Making a solver a newcomer again releases theirs.
+- Once someone's role is lowered, a retry of an earlier write gets 409 `already_done`, and not its
+  first reply.
 - If the clock goes back and revives a hold on aircraft that were claimed again, neither claim can
   be used until one is released or lapses.
 - A schedule can't be edited. To change its flights or prices, upload another.

@@ -55,7 +55,7 @@ fn set_role(planner: Planner, request: Request, name: Str, new: NewRole) -> Resp
     member = error.found(tx.members.any_by_name(name))
     members.set_role(edit tx, member.id, new.role.rank, members.as_staff(planner), database)
     if new.role is :newcomer { claiming.release_all(edit state, member.id) }
-    tx.withhold_stored_responses(member.id)
+    if new.role.rank < member.role { tx.withhold_stored_responses(member.id) }
     http.json_of(200, MemberView { name: member.name, role: new.role })
   })
 }
