@@ -57,6 +57,18 @@ test "a schedule that isn't workable is refused, with the reason" {
   })
 }
 
+test "an aircraft may start at its limit of nights away, but not past it" {
+  with_server(() => {
+    planner = admin()
+    expect planner.post("/schedules", monday()).status() == 201
+
+    // VT-AAA would fly all day, and only then be maintained.
+    reply = planner.post("/schedules", monday().replace(`"nights_away": 1`, `"nights_away": 2`))
+    expect reply.status() == 422 and reply.text_at("error") == "already_overdue"
+    expect reply.text_at("message") == "VT-AAA starts with nights_away at 2, and its type allows 1."
+  })
+}
+
 test "an aircraft is stored as it was described, and doesn't fly before it's ready" {
   with_server(() => {
     planner = admin()
