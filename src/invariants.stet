@@ -23,6 +23,15 @@ pub spec fn fleets_are_kept(before: State, after: State) -> Bool {
   }
 }
 
+// No aircraft is overdue when it's first stored. Route's claims cover each night from then on.
+pub spec fn none_start_overdue(before: State, after: State) -> Bool {
+  every key: (Text, Text) {
+    if before.assignments.row(key) is none and after.assignments.row(key) is some(added) {
+      added.route.aircraft.nights_away <= added.route.aircraft.model.max_nights_away
+    }
+  }
+}
+
 // An aircraft only gets new flights, and always gets a higher version with them. So one that still
 // has the version that was claimed hasn't changed since.
 pub spec fn versions_follow_routes(before: State, after: State) -> Bool {

@@ -193,8 +193,11 @@ pub State is saved_state.Stored {
         repeats_no_flight(after.assignments)
       }
 
-      // Rule 1 in NOTES.md. Route's own claims are rules 2 and 3.
+      // Rule 1 in NOTES.md.
       proved require invariants.flights_are_kept(before, after)
+
+      // Route's own claims are rule 2, and the rest of rule 3.
+      proved require invariants.none_start_overdue(before, after)
 
       // Rules 4 and 7.
       proved require invariants.uploads_are_priced(before, after)
