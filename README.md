@@ -60,7 +60,7 @@ A refusal has an `error` code and a `message`. The ones below have `details` too
 
 | Status | Refusing | Codes |
 |-|-|-|
-| 422 | an upload | `repeated`, `unknown_type`, `outside_period`, `too_many_flights` |
+| 422 | an upload | `repeated`, `unknown_type`, `outside_period`, `too_many_flights`, `already_overdue` |
 | 422 | an upload or a proposal | `wrong_airport`, `too_soon`, `maintenance_overdue` |
 | 422 | a proposal | `unclaimed_aircraft`, `unclaimed_flight`, `flight_dropped`, `flight_repeated`, `no_saving` |
 | 409 | a proposal | `aircraft_changed`, `aircraft_held` |
@@ -76,7 +76,7 @@ aircraft and 50,000 flights. Money is in whole rupees. Times are in whole minute
 - **Maintenance.** Each day is followed by a night, from 22:00 to 06:00 in India. A night is *away*
   unless the aircraft spends `maintenance_minutes` of it, without a break, at one of its type's
   `maintenance_bases`. It may have at most `max_nights_away` in a row, counting the `nights_away`
-  that it starts with.
+  that it starts with. One that starts with more than that is refused.
 - **Cost.** A flight costs its type's `cost_per_departure`, `cost_per_minute` from departure to
   arrival, and its `fare` for each passenger by which `demand` exceeds `seats`. Each night away
   costs `cost_per_night_away`.
@@ -100,13 +100,13 @@ a request finishes: it could still panic, or run out of time or memory.
   still have their versions and no other claim holds it.
 - Removing a schedule leaves none of its routes, claims, history or track records.
 
-"Each flight id once" and the last of those are proved from an empty store on. Rows that an earlier
-release saved aren't checked again for them.
+Rows that an earlier release saved aren't checked again for a repeated flight id, an aircraft that
+starts overdue, or what a removed schedule left behind.
 
 **Of the functions that the routes call:**
 - An upload that has been read is accepted if, and only if, it has at most 50,000 flights, repeats
-  no flight id, tail or type, and each aircraft has a listed type and can fly its flights, which
-  depart on the schedule's days. Where those days begin and end is only tested.
+  no flight id, tail or type, and each aircraft has a listed type, doesn't start overdue and can fly
+  its flights, which depart on the schedule's days. Where those days begin and end is only tested.
 - Each aircraft is stored with its uploaded type, `starts_at`, `ready`, `nights_away` and flights.
 - A route's price is what the list above says.
 - A hold lasts until `held_until`, and no longer.

@@ -62,3 +62,5 @@ pub data Aircraft {
 }
 
 pub Aircraft is Json { model as "type" }
+
+pub spec fn Aircraft.starts_overdue(self) -> Bool { @nights_away > @model.max_nights_away }

@@ -27,7 +27,7 @@ pub spec fn fleets_are_kept(before: State, after: State) -> Bool {
 pub spec fn none_start_overdue(before: State, after: State) -> Bool {
   every key: (Text, Text) {
     if before.assignments.row(key) is none and after.assignments.row(key) is some(added) {
-      added.route.aircraft.nights_away <= added.route.aircraft.model.max_nights_away
+      not added.route.aircraft.starts_overdue()
     }
   }
 }

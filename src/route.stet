@@ -61,6 +61,11 @@ pub spec fn has_distinct_ids(routes: [Route]) -> Bool {
   every id: FlightId { times_listed(routes, id) <= 1 }
 }
 
+pub spec fn has_no_overdue_start(routes: [Route]) -> Bool {
+  opaque
+  every route in routes { not route.aircraft.starts_overdue() }
+}
+
 pub spec fn cost_of(route: Route) -> Int { true_cost(route.aircraft, route.flights, route.period) }
 
 pub fn total_cost(routes: [Route]) -> Int {

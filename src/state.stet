@@ -6,7 +6,7 @@ import ./coverage { repeats_no_flight }
 import ./fleet { Flight, FlightId, Tail }
 import ./guards
 import ./invariants
-import ./route { cost_of, has_distinct_ids, Route, times_flown, total_cost }
+import ./route { cost_of, has_distinct_ids, has_no_overdue_start, Route, times_flown, total_cost }
 import ./track_record { Outcome, TrackRecord }
 
 pub type ScheduleName = Text where 1 <= it.char_count() <= 200
@@ -105,6 +105,8 @@ pub fn State.add_schedule(
   now: Moment,
 ) -> Int {
   proved require has_distinct_ids(routes)
+  proved require has_no_overdue_start(routes)
+  claim invariants.none_start_overdue(old self, self)
   claim result == routes.sum(route => cost_of(route))
   claim (old @schedules).row(id) is none and @schedules.differs_only_at(old @schedules, id)
   claim @schedules.row(id)

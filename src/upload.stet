@@ -3,7 +3,7 @@ import json { Json }
 import ./calendar { Days, FirstDay, Period, Time }
 import ./fleet { Aircraft, AircraftType, Airport, Code, Flight, Nights, Tail }
 import ./refusals { refuse }
-import ./route { has_distinct_ids, is_workable, Route }
+import ./route { has_distinct_ids, has_no_overdue_start, is_workable, Route }
 import ./state { ScheduleName }
 
 pub const max_aircraft = 1_000
@@ -56,6 +56,7 @@ spec fn Upload.is_route_of(self, given: UploadedAircraft, route: Route) -> Bool 
 spec fn Upload.can_fly(self, given: UploadedAircraft) -> Bool {
   (every flight in given.flights { @period().has(flight.departs) }) and any model in @types {
     model.name == given.type_name
+      and given.nights_away <= model.max_nights_away
       and is_workable(@described(given, model), given.flights, @period())
   }
 }
@@ -80,6 +81,9 @@ pub fn Upload.routes(self) -> List<Route> {
   // No aircraft has two routes, and no flight is flown twice.
   claim if succeeds { result.all_distinct(route => route.aircraft.tail) }
   claim if succeeds { has_distinct_ids(result) }
+
+  // No aircraft is past its limit of nights away before the schedule begins.
+  claim if succeeds { has_no_overdue_start(result) }
 
   ids = flight_ids(@aircraft)
   if ids.size > max_flights {
@@ -108,6 +112,19 @@ fn Upload.route_of(self, given: UploadedAircraft) -> Route {
     fail refuse(422, "outside_period", `{flight} doesn't depart on one of the schedule's days.`, [
       ("flight", stray.id),
     ])
+  }
+
+  if given.nights_away > model.max_nights_away {
+    fail refuse(
+      422,
+      "already_overdue",
+      `{aircraft} starts with nights_away at {nights}, and its type allows {limit}.`,
+      [
+        ("aircraft", given.tail),
+        ("nights", "{given.nights_away}"),
+        ("limit", "{model.max_nights_away}"),
+      ],
+    )
   }
 
   aircraft = Aircraft {
