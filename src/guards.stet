@@ -3,7 +3,7 @@
 import server/saved_state { Tx }
 import ./fleet { Flight }
 import ./roles { Role }
-import ./state { Schedule, State }
+import ./state { max_changes_removed, Schedule, State }
 
 pub fn check(before: State, after: State, edit tx: Tx) {
   // A new table won't compile until it's listed here. The records only steer which groups are
@@ -46,6 +46,9 @@ pub fn check(before: State, after: State, edit tx: Tx) {
   )
 
   tx.guard_rule("a new route is stored under its tail, in a schedule for its days", is_filed)
+
+  is_brief = before.changes.size() - changes.size() <= max_changes_removed
+  tx.guard_rule("one write removes only a few changes", is_brief)
 
   is_history_kept = changes.all_changes(before.changes, ((id, _), was, _) => {
     was is none or not schedules.has(id)

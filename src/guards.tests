@@ -170,6 +170,22 @@ test "a hold keeps others off until it lapses" {
   }
 }
 
+test "a long history isn't removed in one write" {
+  count = each(max_changes_removed, max_changes_removed + 1)
+  var before = State {}
+  change = Change { at: today, solver: "ravi", saving: 1, cost: 1, moves: [] }
+  for number in 1..=count { before.changes.insert(("s", number), change) }
+
+  var after = copy before, tx = saved_state.fake_tx("priya", today, Role.planner.rank)
+  _ = after.changes.remove_range(:under("s"))
+  saved_state.run_rules(before, after, edit tx)
+  if count == max_changes_removed {
+    expect tx.broken_rule is none
+  } else {
+    expect tx.broken_rule?.text() == "one write removes only a few changes"
+  }
+}
+
 test "one solver can't end another's claim" {
   (caller, role, is_allowed) =
     each(("uday", Role.solver, true), ("priya", Role.planner, true), ("ravi", Role.solver, false))

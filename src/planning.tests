@@ -1,7 +1,12 @@
-import server/scenarios { anonymous, kill, start, stored_rows }
+import json
+import server/scenarios { TestClient, anonymous, becomes_true, kill, start, stored_rows }
+import ./fleet { AircraftType }
+import ./samples { a320, flight, march }
 import ./scenes {
   uploaded_path, admin, appoint, claimed_path, monday, monday_cost, swap, swap_saving, with_server,
 }
+import ./state { max_changes_removed }
+import ./upload { UploadedAircraft }
 
 with scenarios
 
@@ -177,5 +182,61 @@ test "removing a schedule removes all that goes with it, and nothing of another'
     expect ["schedules", "assignments", "records", "claims", "changes"].map(
       name => stored_rows(name).size
     ) == [1, 3, 2, 1, 1]
+  })
+}
+
+// This aircraft's type has its name, and it goes between Delhi and Mumbai once an hour.
+fn shuttle(name: Str, legs: Int, demand: Int) -> UploadedAircraft {
+  flights = List.filled_by(legs, leg => {
+    (from, to) = if leg % 2 == 0 { ("DEL", "BOM") } else { ("BOM", "DEL") }
+    flight("{name}{leg}", from, to, leg * 100, leg * 100 + 30, demand)
+  })
+
+  UploadedAircraft { tail: name, type_name: name, starts_at: "DEL", flights }
+}
+
+// Uploads a schedule, improves it one flight at a time, and returns its path.
+fn with_history(planner: TestClient, changes: Int) -> Text {
+  small = AircraftType { ..a320(), name: "S", max_nights_away: 7 }
+  schedule = uploaded_path(planner, json.encode(Upload {
+    name: "Shuttle",
+    first_day: march(7).first_day,
+    days: 7,
+    types: [small, AircraftType { ..small, name: "L", seats: 230 }],
+    aircraft: [shuttle("S", changes, 200), shuttle("L", changes, 100)],
+  }))
+
+  for last in 0..changes {
+    routes = Map.of(
+      [("S", "L"), ("L", "S")],
+      ((own, other)) => (
+        "{own}",
+        List.filled_by(changes, leg => "{if leg <= last { other } else { own }}{leg}"),
+      ),
+    )
+
+    body = "\{\"routes\":{json.encode(routes)}}"
+    expect planner.post("{claimed_path(planner, schedule)}/proposal", body).status() == 201
+  }
+
+  schedule
+}
+
+test "a history of any length is removed, even if the server is killed meanwhile" {
+  set_time_limit(2m)
+  changes = each(0, max_changes_removed, max_changes_removed + 1, 3 * max_changes_removed)
+  is_killed = each(false, true)
+  with_server(() => {
+    planner = admin()
+    (removed, kept) = (with_history(planner, changes), with_history(planner, 2))
+    expect planner.delete(removed).status() == 204
+    if is_killed {
+      kill()
+      start([])
+    }
+
+    expect planner.get("{removed}/changes").status() == 404
+    expect becomes_true(1m, () => stored_rows("changes").size == 2)
+    expect planner.get("{kept}/changes").int_at("changes.size") == 2
   })
 }

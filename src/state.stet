@@ -56,6 +56,10 @@ pub data Move { flight: FlightId, from: Tail, to: Tail }
 // An accepted proposal. `solver` is a name, and `cost` is the whole plan's cost afterward.
 pub data Change { at: Moment, solver: Text, saving: Int, cost: Int, moves: List<Move> }
 
+// A history has no limit, and one change may move 50,000 flights. Other writers wait while it's
+// removed, so one write takes only this many changes.
+pub const max_changes_removed = 25
+
 // The aircraft whose flights it changed.
 pub fn Change.tails(self) -> List<Tail> {
   claim every tail: Tail {
