@@ -95,10 +95,20 @@ fn World.expected_errors(self, ticket: Ticket, proposed: [UploadedAircraft]) -> 
   if model_total(ticket.aircraft) is some(now) and cost < now { [] } else { ["no_saving"] }
 }
 
+// A blind rearrangement is hardly ever an improvement, so now and then the solver looks for one.
+fn World.draw_proposal(self, ticket: Ticket, edit rng: Rng) -> List<UploadedAircraft> {
+  var tries_left = if rng.chance(0.1) { 40 } else { 1 }
+  loop {
+    var proposed = copy ticket.aircraft
+    rearrange(edit proposed, edit rng)
+    tries_left -= 1
+    if tries_left == 0 or @expected_errors(ticket, proposed).is_empty() { return proposed }
+  }
+}
+
 fn World.propose(edit self, index: Int, edit rng: Rng) {
   ticket = copy @tickets[index]
-  var proposed = copy ticket.aircraft
-  rearrange(edit proposed, edit rng)
+  proposed = @draw_proposal(ticket, edit rng)
   routes = Map.of(proposed, each => ("{each.tail}", ids_of([each])))
   reply =
     @solvers[ticket.solver].post("{ticket.path}/proposal", "\{\"routes\":{json.encode(routes)}}")
@@ -233,9 +243,13 @@ test "the service agrees with the model" (seed: Int) {
   _ = play(seed, 60)
 }
 
-test "a long run agrees with the model, and meets every outcome" {
-  set_time_limit(2m)
-  expect play(1, 600).keys().sorted() == [
+// A schedule has only a few improvements, and the server's own random draws decide who finds them.
+test "long runs agree with the model, and meet every outcome" {
+  set_time_limit(5m)
+  var outcomes = Set<Text>()
+  for seed in 1..=3 { outcomes.add_all(play(seed, 600)) }
+
+  expect outcomes.keys().sorted() == [
     "accepted", "aircraft_changed", "aircraft_held", "flight_dropped", "flight_repeated",
     "maintenance_overdue", "no_saving", "nothing_to_claim", "too_soon", "wrong_airport",
   ]
