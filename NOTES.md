@@ -41,6 +41,8 @@
 - If the clock goes back and revives a hold on aircraft that were claimed again, neither claim can
   be used until one is released or lapses.
 - A schedule can't be edited. To change its flights or prices, upload another.
+- A removed schedule is gone at once. If its history is long, that's cleared from the store in the
+  background, even across a restart.
 - A flight departs on one of the schedule's days, in Indian time, and lasts at most a day. Its id is
   unique in the schedule, so a daily flight needs one for each day.
 - Until an aircraft is `ready`, it's parked at `starts_at`, and is maintained if that's a base.

@@ -98,7 +98,8 @@ a request finishes: it could still panic, or run out of time or memory.
   goes up by one when its aircraft's flights change, and never otherwise.
 - An aircraft changes only by using up the caller's own claim on it, if all of that claim's aircraft
   still have their versions and no other claim holds it.
-- Removing a schedule leaves none of its routes, claims, history or track records.
+- Removing a schedule leaves none of its routes, claims or track records. Any history that's left
+  is marked to be cleared. That it then goes is only tested.
 
 Rows that an earlier release saved aren't checked again for a repeated flight id, an aircraft that
 starts overdue, or what a removed schedule left behind.
@@ -129,8 +130,8 @@ schedule, or ends someone else's claim. Those two aren't proved.
 It also checks most of what's proved of every write (src/guards.stet). It refuses a change that
 drops, repeats or alters a flight, misprices a new schedule, edits more of one than its cost,
 changes a route without a new version, changes a held aircraft, gives one aircraft to two claims,
-changes a plan without making it cheaper, records a saving or a cost that isn't the real one, or
-rewrites the history.
+changes a plan without making it cheaper, records a saving or a cost that isn't the real one,
+rewrites the history, or removes more than 25 of its rows at once.
 
 ## What's only tested
 - Who may use each route, and that solvers can't read each other's claims.

@@ -7,8 +7,8 @@ import ./state { max_changes_removed, Schedule, State }
 
 pub fn check(before: State, after: State, edit tx: Tx) {
   // A new table won't compile until it's listed here. The records only steer which groups are
-  // chosen, so they need no rule.
-  State { schedules, assignments, records: _, claims, changes } = after
+  // chosen, and the removals only tidy up, so they need no rule.
+  State { schedules, assignments, records: _, claims, changes, removals: _ } = after
 
   only_planners = schedules.all_changes(before.schedules, (_, was, now) => {
     (was is not none and now is not none) or tx.role >= Role.planner.rank

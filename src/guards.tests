@@ -56,8 +56,8 @@ test "a real improvement passes" {
 }
 
 test "only a planner removes a schedule" {
-  expect broken_rule(state => state.remove_schedule("s"), :planner) is none
-  expect broken_rule(state => state.remove_schedule("s"))
+  expect broken_rule(state => state.remove_schedule("s", today), :planner) is none
+  expect broken_rule(state => state.remove_schedule("s", today))
     == "only a planner adds or removes a schedule"
 }
 

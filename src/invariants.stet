@@ -144,14 +144,16 @@ pub spec fn history_follows_cost(before: State, after: State) -> Bool {
   }
 }
 
-// Removing a schedule leaves nothing of it behind.
+// Removing a schedule leaves nothing of it behind, but for history that's waiting to be cleared.
 pub spec fn has_no_orphans(state: State) -> Bool {
   (every key: (Text, Text) {
     (state.assignments.row(key) is none and state.records.row(key) is none)
       or state.schedules.row(key.0) is not none
   })
     and (every key: (Text, Int) {
-      state.changes.row(key) is none or state.schedules.row(key.0) is not none
+      state.changes.row(key) is none
+        or state.schedules.row(key.0) is not none
+        or state.removals.row(key.0) is not none
     })
     and every id: Text {
       if state.claims.row(id) is some(portion) { state.schedules.row(portion.schedule) is not none }

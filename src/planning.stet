@@ -3,11 +3,13 @@ import error
 import json { Json }
 import time
 import server/http { Created, Reply, Request, Response }
+import server/jobs
+import server/saved_state { Tx }
 import server/verbs { Verbs }
 import ./fleet { Tail }
 import ./paging
 import ./roles { Planner }
-import ./state { Change, database, Move }
+import ./state { Change, database, Move, State }
 import ./upload { Upload }
 import ./views { RouteView }
 
@@ -20,6 +22,9 @@ pub fn add_routes(edit router: http.Router<Text>) {
 
   router.read("GET /schedules/:id/changes", list_changes)
   router.write("DELETE /schedules/:id", remove_schedule)
+  router.background(
+    () => jobs.when_due(database, state => state.removals.times(it => it.due), continue_removal)
+  )
 }
 
 data Uploaded is Json { id: Text, cost: Int }
@@ -87,9 +92,14 @@ fn list_changes(_: Planner, request: Request, id: Str, wanted: paging.Wanted) ->
 }
 
 fn remove_schedule(planner: Planner, request: Request, id: Str) -> Response {
-  database.write(request, planner, (state, _) => {
+  database.write(request, planner, (state, tx) => {
     if not state.schedules.has(id) { fail error.not_found() }
-    state.remove_schedule(id)
+    state.remove_schedule(id, tx.now)
     http.empty(204)
   })
+}
+
+fn continue_removal(edit state: State, edit _tx: Tx, id: Str) {
+  removal = state.removals.get(id) else panic("a row that's due is there")
+  state.clear_history(id, removal.due + 1ms)
 }

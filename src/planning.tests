@@ -1,5 +1,5 @@
 import json
-import server/scenarios { TestClient, anonymous, becomes_true, kill, start, stored_rows }
+import server/scenarios { TestClient, anonymous, becomes_true, kill, start, stored_rows, wait }
 import ./fleet { AircraftType }
 import ./samples { a320, flight, march }
 import ./scenes {
@@ -236,7 +236,27 @@ test "a history of any length is removed, even if the server is killed meanwhile
     }
 
     expect planner.get("{removed}/changes").status() == 404
-    expect becomes_true(1m, () => stored_rows("changes").size == 2)
+    expect becomes_true(1m, () => stored_rows("removals").is_empty())
+    expect stored_rows("changes").size == 2
     expect planner.get("{kept}/changes").int_at("changes.size") == 2
+  })
+}
+
+test "whatever fails, a history is kept whole or cleared in the end" {
+  set_time_limit(5m)
+  changes = 2 * max_changes_removed + 1
+  with_server(() => {
+    planner = admin()
+    schedule = with_history(planner, changes)
+    reply = simulate(() => {
+      removed = planner.delete(schedule)
+      wait(1s)
+      removed
+    })
+
+    is_kept = planner.get(schedule).status() == 200
+    if reply.end is :status(204) { expect not is_kept }
+    expect becomes_true(5m, () => stored_rows("removals").is_empty())
+    expect stored_rows("changes").size == if is_kept { changes } else { 0 }
   })
 }

@@ -75,12 +75,22 @@ pub fn Change.tails(self) -> List<Tail> {
   tails.sorted()
 }
 
+// A schedule that has been removed, and still has some history. The next part goes at `due`.
+pub data Removal { due: Moment }
+
+pub data RemovalIndexes { due: store.Due }
+
+pub RemovalIndexes is store.Indexes<Text, Removal> {
+  fn add_keys(edit self, _id: Text, removal: Removal) { @due.add(removal.due) }
+}
+
 pub type State {
   pub schedules: store.Table<Text, Schedule> = store.Table(),
   pub assignments: store.Table<(Text, Text), Assignment> = store.Table(),  // by schedule and tail
   pub records: store.Table<(Text, Text), TrackRecord> = store.Table(),     // by schedule and tail
   pub claims: store.Table<Text, Portion, store.InMemory, PortionIndexes> = store.Table(),
   pub changes: store.Table<(Text, Int), Change> = store.Table(),  // by schedule and number, from 1
+  pub removals: store.Table<Text, Removal, store.InMemory, RemovalIndexes> = store.Table(),
 }
 
 pub State is store.Tables
@@ -161,15 +171,28 @@ pub fn State.add_schedule(
   uploaded_cost
 }
 
-pub fn State.remove_schedule(edit self, id: Str) {
+pub fn State.remove_schedule(edit self, id: Str, now: Moment) {
   // A new table won't compile until it's listed here.
-  State { schedules: _, assignments: _, records: _, claims: _, changes: _ } = self
+  State { schedules: _, assignments: _, records: _, claims: _, changes: _, removals: _ } = self
 
   @schedules.remove(id)
   _ = @assignments.remove_range(:under(id))
   _ = @records.remove_range(:under(id))
-  _ = @changes.remove_range(:under(id))
   for claim_id in @claims.all_with_key(it => it.schedule, id).keys() { @claims.remove(claim_id) }
+
+  @clear_history(id, now)
+}
+
+// Removes the next part of a removed schedule's history, and leaves any more for `next_due`.
+pub fn State.clear_history(edit self, id: Str, next_due: Moment) {
+  if @schedules.has(id) { panic("a schedule that's still there keeps its history") }
+
+  _ = @changes.remove_range(:under(id), limit: max_changes_removed)
+  if @changes.count_under(id) == 0 {
+    @removals.remove(id)
+  } else {
+    @removals.put(id, Removal { due: next_due })
+  }
 }
 
 // An aircraft has no row until it's first handed out.
