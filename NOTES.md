@@ -4,12 +4,28 @@
 - **Is maintenance a rule or a cost?** The spec mentions overnight bases, but not what they demand.
   Here it's both. A type of aircraft may go only so many nights in a row without a stay at one of
   its bases, and each night without one may also have a price.
-- **When is "overnight"?** Here it's 22:00 to 06:00, Indian time, for every base.
+- **May an aircraft that's already overdue be uploaded?** Here it's refused. The alternative is to
+  accept it, and keep it on the ground until it's been maintained.
+- **When is "overnight"?** Here it's 22:00 to 06:00, Indian time, for every base. The night that
+  ends on the first morning is taken as over, so a solver may give a 00:30 flight to an aircraft
+  that the planner counted as maintained that night. Only a later `ready` prevents that.
 - **Does it matter where an aircraft ends the schedule, or which type flies a route?** The spec
   doesn't say so. Here an aircraft may end anywhere, and any type may fly any flight in the
-  published time. Range, runways and crews aren't known to the service.
+  published time. Range, runways and crews aren't known to the service. So a saving can leave an
+  aircraft far from a base and due for maintenance, at no cost to this schedule. The alternative is
+  to let a planner say where each aircraft has to end.
+- **May a saving leave more passengers behind?** Here it may, if the smaller aircraft saves more
+  than their fares. The alternative is to make seating them a rule.
 - **What happens to a claim whose solver goes quiet?** Here it holds its aircraft for a limited
   time. A late proposal still counts, unless they've changed or another claim holds them.
+- **How far is a solver trusted?** Here one may hold 400 aircraft for eight hours, and then claim
+  them again. Planners can't see who holds what, and can only free them by dismissing that solver.
+  By claiming and releasing, a solver can also read a whole schedule's demand and fares, and lower
+  its aircraft's chances. The alternatives are a smaller share each, a list of claims for planners,
+  and admitting solvers to one schedule at a time.
+- **How does a planner know whom they're admitting?** Here anyone may join under any free name,
+  even an email address or one that looks like a member's, and nothing verifies it. A planner has
+  to hear from the person that the account is theirs. The alternative is to invite people.
 
 ## Rules that must always hold
 1. Every flight has exactly one aircraft. None is dropped, flown twice or altered.
@@ -22,11 +38,10 @@
 
 ## Other rules
 - The service serves one airline. Every planner sees every schedule, and every solver may claim in
-  any of them, so a solver who keeps claiming can learn a schedule's demand and fares. A solver isn't
-  told who else holds an aircraft, or who changed it.
+  any of them. A solver isn't told who else holds an aircraft, or who changed it.
 - Two routes meet if their aircraft are on the ground at one airport in the same minute, and at
-  least one has a flight still to come. In a group, each aircraft meets at least one other, and all
-  are linked.
+  least one has a flight still to come. Time before an aircraft is `ready` doesn't count. In a
+  group, each aircraft meets at least one other, and all are linked.
 - The service chooses the group. It's smaller than was asked for if no other free aircraft meets it.
 - An aircraft's chance of starting a group goes by (wins + 1) / (tries + 2). Its chance of joining
   one goes by that, and by the same figure for it beside each member. Every claim is a try. A win

@@ -110,7 +110,7 @@ starts overdue, or what a removed schedule left behind.
   its flights, which depart on the schedule's days. Where those days begin and end is only tested.
 - Each aircraft is stored with its uploaded type, `starts_at`, `ready`, `nights_away` and flights.
 - A route's price is what the list above says.
-- A hold lasts until `held_until`, and no longer.
+- A hold lasts until `held_until`, and no longer. That this is `hold_minutes` away is only tested.
 - A group has from 2 to `size` free aircraft, linked by stored routes that meet, and one is found
   whenever two free aircraft meet. When a stay at an airport begins and ends is only tested, and so
   is that a group is as large as it can be.
@@ -143,3 +143,4 @@ rewrites the history, or removes more than 25 of its rows at once.
   holds, refusals, plan and history.
 - That crashes, disk faults, retries and races leave a merge whole or absent.
 - The largest schedule, on the built program, with four solvers at once.
+- Removing a history of ten million moves (slow/long_history.stet, which is run by hand).
