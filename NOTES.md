@@ -1,31 +1,11 @@
 # Notes
 
 ## Open questions
-- **Is maintenance a rule or a cost?** The spec mentions overnight bases, but not what they demand.
-  Here it's both. A type of aircraft may go only so many nights in a row without a stay at one of
-  its bases, and each night without one may also have a price.
-- **May an aircraft that's already overdue be uploaded?** Here it's refused. The alternative is to
-  accept it, and keep it on the ground until it's been maintained.
-- **When is "overnight"?** Here it's 22:00 to 06:00, Indian time, for every base. The night that
-  ends on the first morning is taken as over, so a solver may give a 00:30 flight to an aircraft
-  that the planner counted as maintained that night. Only a later `ready` prevents that.
 - **Does it matter where an aircraft ends the schedule, or which type flies a route?** The spec
   doesn't say so. Here an aircraft may end anywhere, and any type may fly any flight in the
   published time. Range, runways and crews aren't known to the service. So a saving can leave an
   aircraft far from a base and due for maintenance, at no cost to this schedule. The alternative is
   to let a planner say where each aircraft has to end.
-- **May a saving leave more passengers behind?** Here it may, if the smaller aircraft saves more
-  than their fares. The alternative is to make seating them a rule.
-- **What happens to a claim whose solver goes quiet?** Here it holds its aircraft for a limited
-  time. A late proposal still counts, unless they've changed or another claim holds them.
-- **How far is a solver trusted?** Here one may hold 400 aircraft for eight hours, and then claim
-  them again. Planners can't see who holds what, and can only free them by dismissing that solver.
-  By claiming and releasing, a solver can also read a whole schedule's demand and fares, and lower
-  its aircraft's chances. The alternatives are a smaller share each, a list of claims for planners,
-  and admitting solvers to one schedule at a time.
-- **How does a planner know whom they're admitting?** Here anyone may join under any free name,
-  even an email address or one that looks like a member's, and nothing verifies it. A planner has
-  to hear from the person that the account is theirs. The alternative is to invite people.
 
 ## Rules that must always hold
 1. Every flight has exactly one aircraft. None is dropped, flown twice or altered.
@@ -35,10 +15,23 @@
 5. A proposal never overwrites a change that was made after its claim.
 6. While a solver holds some aircraft, nobody else is given them or changes them.
 7. Planners see every accepted change, and the savings add up to the fall in the plan's cost.
+8. A planner's list shows every open claim in the schedule, with its true solver, and no other
+   claim.
+9. Ending a claim changes no plan, no history and no other claim, and an ended claim can never
+   change the plan.
+10. A solver can't end another's claim, or learn who holds an aircraft.
 
 ## Other rules
 - The service serves one airline. Every planner sees every schedule, and every solver may claim in
-  any of them. A solver isn't told who else holds an aircraft, or who changed it.
+  any of them, and so learn its demand and fares. A solver isn't told who changed an aircraft.
+- Anyone may join under any free name, even an email address or one that looks like a member's.
+  Nothing verifies it.
+- Maintenance is both a rule and a cost. A type of aircraft may go only so many nights in a row
+  without a stay at one of its bases, and each night without one may also have a price. An upload
+  with an aircraft that's already overdue is refused.
+- A night is 22:00 to 06:00 in India, at every base. The night that ends on the first morning is
+  taken as over, so only a later `ready` keeps a 00:30 flight from an aircraft in maintenance.
+- A saving may leave more passengers behind, since their fares are counted.
 - Two routes meet if their aircraft are on the ground at one airport in the same minute, and at
   least one has a flight still to come. Time before an aircraft is `ready` doesn't count. In a
   group, each aircraft meets at least one other, and all are linked.
@@ -49,8 +42,14 @@
 - An aircraft that a proposal doesn't mention keeps its flights, but still has to be unchanged since
   the claim. One that changed and changed back counts as changed.
 - An accepted proposal ends its claim. A refused one changes nothing, and leaves the claim open.
-- A claim stays open after its hold lapses, until it's used or released. A solver may have 50 open.
-  Making a solver a newcomer again releases theirs.
+- A claim stays open after its hold lapses, until it's used or released. A late proposal still
+  counts, unless its aircraft have changed or another claim holds them.
+- A solver may have 50 claims open, each holding up to 8 aircraft for up to eight hours, and may
+  then claim them again. Making a solver a newcomer again releases theirs.
+- A planner or an admin may end anyone's claim, lapsed or not, just as if its solver had released
+  it. That solver isn't told, and may claim again. Only its solver may read it or propose on it.
+- A lapsed claim whose aircraft have changed can't be used, but it's open, and listed, until it's
+  released.
 - Once someone's role is lowered, a retry of an earlier write gets 409 `already_done`, and not its
   first reply.
 - If the clock goes back and revives a hold on aircraft that were claimed again, neither claim can
