@@ -46,6 +46,7 @@ The roles are newcomer, solver, planner and admin, and each includes the ones be
 | `POST /schedules` | planner | Uploads a schedule |
 | `GET /schedules/:id` | planner | The current plan, with each aircraft's flights and costs |
 | `GET /schedules/:id/changes` | planner | Every accepted change, oldest first: its solver, moves and saving |
+| `GET /schedules/:id/claims` | planner | Every open claim, oldest first: its `id`, `solver`, `aircraft`, `held_until` and whether it's still `holding` |
 | `DELETE /schedules/:id` | planner | Removes a schedule, with its claims and history |
 | `GET /schedules` | solver | Lists the schedules' names and dates |
 | `POST /schedules/:id/claims` | solver | Claims up to `size` aircraft (2 to 8, default 4) for `hold_minutes` (1 to 480, default 30) |
@@ -53,8 +54,9 @@ The roles are newcomer, solver, planner and admin, and each includes the ones be
 | `POST /claims/:id/proposal` | solver | Proposes `routes`: each aircraft's flight ids, in flying order |
 | `DELETE /claims/:id` | solver | Gives the aircraft back |
 
-Members, schedules and changes come in pages: pass a reply's `next` as `?from=` until there's none.
-To retry a write safely, send an `idempotency-key` header. `GET /healthz` is a readiness check.
+Members, schedules, changes and a schedule's claims come in pages: pass a reply's `next` as `?from=`
+until there's none. To retry a write safely, send an `idempotency-key` header. `GET /healthz` is a
+readiness check.
 
 A refusal has an `error` code and a `message`. The ones below have `details` too.
 

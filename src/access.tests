@@ -19,7 +19,13 @@ fn set_up_solver(name: Str) -> Customer {
   Customer {
     people: [solver],
     staff: [planner],
-    staff_only: ["/members/*", "POST /schedules", "/schedules/:id", "/schedules/:id/changes"],
+    staff_only: [
+      "/members/*",
+      "POST /schedules",
+      "/schedules/:id",
+      "/schedules/:id/changes",
+      "GET /schedules/:id/claims",
+    ],
     refused: [(newcomer, "/* except /join /login /logout /healthz")],
     leavers: [(spare, spare.new_request("POST", "/logout", ""))],
   }

@@ -1,8 +1,10 @@
 // Handing aircraft out to solvers.
 import error
 import random { Rng }
+import server/store
 import ./grouping { Candidate, GroupSize }
 import ./meeting { ever_meet }
+import ./paging
 import ./refusals { refuse }
 import ./route { Route }
 import ./state { Assignment, Claimed, Portion, State }
@@ -36,7 +38,7 @@ pub fn held_tails(state: State, schedule: Str, now: Moment) -> Set<Text> {
 
     invariant every tail in held { not is_free(state, schedule, tail, now) }
 
-    if now < portion.held_until { add_tails(edit held, portion) }
+    if portion.is_holding(now) { add_tails(edit held, portion) }
   }
 
   held
@@ -152,6 +154,21 @@ pub fn open(edit state: State, id: Str, portion: Portion) {
 
   state.claims.insert(id, portion)
   state.count_outcome(portion.schedule, :tried, portion.tails())
+}
+
+// One page of a schedule's claims, with their ids. Ids sort by age, so the oldest comes first.
+pub fn open_claims(
+  state: State,
+  schedule: Str,
+  wanted: paging.Wanted,
+) -> store.Page<(Text, Portion)> {
+  claim every item in result.items {
+    state.claims.row(item.0) == item.1 and item.1.schedule == schedule
+  }
+
+  state.claims
+    .all_with_key(it => it.schedule, schedule)
+    .page(wanted.from, wanted.limit, (id, portion) => (id, portion))
 }
 
 // Someone else's claim gets 404, as if it didn't exist.

@@ -49,3 +49,8 @@ test "the service learns which of four pairs pays" {
   // Choosing blindly would win 100 times.
   expect 320 <= wins < 400
 }
+
+test "a claim is holding until `held_until`, and not at that moment" {
+  portion = Portion { schedule: "s", solver: "ravi", aircraft: [], held_until: today + 1h }
+  expect portion.is_holding(today + 1h - 1ms) and not portion.is_holding(today + 1h)
+}

@@ -6,10 +6,11 @@ import server/http { Created, Reply, Request, Response }
 import server/jobs
 import server/saved_state { Tx }
 import server/verbs { Verbs }
+import ./claiming
 import ./fleet { Tail }
 import ./paging
 import ./roles { Planner }
-import ./state { Change, database, Move, State }
+import ./state { Change, database, Move, Portion, State }
 import ./upload { Upload }
 import ./views { RouteView }
 
@@ -21,6 +22,7 @@ pub fn add_routes(edit router: http.Router<Text>) {
   })
 
   router.read("GET /schedules/:id/changes", list_changes)
+  router.read("GET /schedules/:id/claims", list_claims)
   router.write("DELETE /schedules/:id", remove_schedule)
   router.background(
     () => jobs.when_due(database, state => state.removals.times(it => it.due), continue_removal)
@@ -89,6 +91,39 @@ fn list_changes(_: Planner, request: Request, id: Str, wanted: paging.Wanted) ->
 
     ChangePage { changes: page.items, next: page.next }
   })
+}
+
+data ListedClaim is Json {
+  id: Text,
+  solver: Text,
+  held_until: Moment,
+  holding: Bool,
+  aircraft: List<Tail>,
+}
+
+data ClaimPage is Json { claims: List<ListedClaim>, next: Text? }
+
+fn list_claims(_: Planner, request: Request, id: Str, wanted: paging.Wanted) -> ClaimPage {
+  page = database.read(request, state => {
+    if not state.schedules.has(id) { fail error.not_found() }
+    claiming.open_claims(state, id, wanted)
+  })
+
+  // These are read after the claims. Otherwise a new claim's solver could be missing, or the lapsed
+  // claim that it took over from could still seem to be holding.
+  (members, now) = (database.members(), Clock.now())
+  claims = page.items.map(((claim_id, portion)) => {
+    solver = members.get(portion.solver) else panic("no member is ever removed")
+    ListedClaim {
+      id: claim_id,
+      solver: solver.name,
+      held_until: portion.held_until,
+      holding: portion.is_holding(now),
+      aircraft: portion.tails(),
+    }
+  })
+
+  ClaimPage { claims, next: page.next }
 }
 
 fn remove_schedule(planner: Planner, request: Request, id: Str) -> Response {

@@ -32,6 +32,8 @@ pub data Portion { schedule: Text, solver: Text, aircraft: List<Claimed>, held_u
 
 pub fn Portion.tails(self) -> List<Tail> { @aircraft.map(claimed => claimed.tail) }
 
+pub fn Portion.is_holding(self, now: Moment) -> Bool { now < @held_until }
+
 // The key of the assignment of the aircraft at `index`.
 pub fn Portion.key(self, index: Int) -> (Text, Text) {
   require 0 <= index < @aircraft.size

@@ -1,0 +1,144 @@
+// How planners see who holds aircraft.
+import json
+import server/scenarios { Reply, TestClient, anonymous, kill, start, wait }
+import ./scenes {
+  admin, appoint, claimed_path, give_role, hub, monday, sign_up, swap, tails_in, uploaded_path,
+  with_server,
+}
+
+with scenarios
+
+// Priya is a planner, and Ravi and Meera are solvers.
+fn appoint_team() -> (TestClient, TestClient, TestClient) {
+  (appoint("priya", "planner"), appoint("ravi", "solver"), appoint("meera", "solver"))
+}
+
+fn claim_pair(solver: TestClient, schedule: Str, minutes: Int = 30) -> Reply {
+  solver.post(
+    "{schedule}/claims",
+    json.object().put("size", 2).put("hold_minutes", minutes).finish(),
+  )
+}
+
+fn path_of(given: Reply) -> Text { "/claims/{given.text_at("id")}" }
+
+fn paths_in(page: Reply) -> List<Text> {
+  List.filled_by(page.int_at("claims.size"), index => "/claims/{page.text_at("claims.{index}.id")}")
+}
+
+// Each listed claim's solver, and whether it's holding.
+fn holders_in(page: Reply) -> List<(Text, Bool)> {
+  List.filled_by(page.int_at("claims.size"), index => {
+    (
+      page.text_at("claims.{index}.solver"),
+      json.decode<Bool>(page.json_at("claims.{index}.holding")),
+    )
+  })
+}
+
+const no_claims = `{"claims":[]}`
+
+test "a planner or an admin sees who holds which aircraft" {
+  with_server(() => {
+    (priya, ravi, meera) = appoint_team()
+    schedule = uploaded_path(priya, monday())
+    expect priya.get("{schedule}/claims").body == no_claims
+
+    given = claim_pair(ravi, schedule, minutes: 480)
+    tails = json.decode<List<Text>>(ravi.get("/claims").json_at("claims.0.aircraft"))
+    expect tails.sorted() == ["VT-AAA", "VT-BBB"]
+    entry = json.object()
+      .put("id", given.text_at("id"))
+      .put("solver", "ravi")
+      .put("held_until", given.text_at("held_until"))
+      .put("holding", true)
+      .put("aircraft", tails)
+      .finish()
+    for viewer in [priya, admin()] {
+      expect viewer.get("{schedule}/claims").body == "\{\"claims\":[{entry}]}"
+    }
+
+    expect claim_pair(meera, schedule).text_at("error") == "nothing_to_claim"
+  })
+}
+
+test "others are refused the list, whether or not the schedule exists" {
+  with_server(() => {
+    (priya, ravi, meera) = appoint_team()
+    schedule = uploaded_path(priya, monday())
+    _ = claimed_path(ravi, schedule)
+    for (outsider, status) in [
+      (ravi, 403),
+      (meera, 403),
+      (sign_up("nita"), 403),
+      (anonymous(), 401),
+    ] {
+      usual = outsider.get("{schedule}/changes")
+      for refusal in [
+        outsider.get("{schedule}/claims"),
+        outsider.get("/schedules/unknown/claims"),
+      ] {
+        expect refusal.status() == status and refusal.body == usual.body
+      }
+    }
+
+    expect priya.get("/schedules/unknown/claims").status() == 404
+    expect priya.delete(schedule).status() == 204
+    expect priya.get("{schedule}/claims").status() == 404
+  })
+}
+
+test "a lapsed claim is listed as not holding, even after a restart" {
+  with_server(() => {
+    (priya, ravi, meera) = appoint_team()
+    schedule = uploaded_path(priya, monday())
+    lapsing = claim_pair(meera, schedule, minutes: 1)
+    wait(59s)
+    expect holders_in(priya.get("{schedule}/claims")) == [("meera", true)]
+    wait(1s)
+    expect holders_in(priya.get("{schedule}/claims")) == [("meera", false)]
+
+    expect tails_in(claim_pair(ravi, schedule)) == tails_in(lapsing)
+    listed = priya.get("{schedule}/claims")
+    expect holders_in(listed) == [("meera", false), ("ravi", true)]
+    kill()
+    start([])
+    expect priya.get("{schedule}/claims").body == listed.body
+  })
+}
+
+test "a claim is listed until it's used or released, or its solver is dismissed" {
+  with_server(() => {
+    (priya, ravi, meera) = appoint_team()
+    schedule = uploaded_path(priya, monday())
+    overtaken = path_of(claim_pair(meera, schedule, minutes: 1))
+    wait(1m)
+    expect ravi.post("{claimed_path(ravi, schedule)}/proposal", swap).status() == 201
+    expect ravi.delete(claimed_path(ravi, schedule)).status() == 204
+    expect paths_in(priya.get("{schedule}/claims")) == [overtaken]
+
+    expect give_role(priya, "meera", "newcomer").status() == 200
+    expect priya.get("{schedule}/claims").body == no_claims
+  })
+}
+
+test "a schedule's claims come in pages, oldest first, without another schedule's" {
+  with_server(() => {
+    (priya, ravi, meera) = appoint_team()
+    (schedule, other) = (uploaded_path(priya, hub(6)), uploaded_path(priya, hub(6)))
+    paths = [ravi, priya, meera].map(solver => {
+      expect claim_pair(solver, other).status() == 201
+      path_of(claim_pair(solver, schedule))
+    })
+
+    first = priya.get("{schedule}/claims?limit=2")
+    expect paths_in(first) == paths[..2] and holders_in(first) == [("ravi", true), ("priya", true)]
+    second = priya.get("{schedule}/claims?from={first.text_at("next")}")
+    expect paths_in(second) == paths[2..] and not second.body.contains("next")
+
+    // A cursor that isn't this list's hides nothing.
+    for cursor in ["nonsense", priya.get("{other}/claims?limit=2").text_at("next")] {
+      expect paths_in(priya.get("{schedule}/claims?from={cursor}")) == paths
+    }
+  })
+}
