@@ -52,7 +52,7 @@ The roles are newcomer, solver, planner and admin, and each includes the ones be
 | `POST /schedules/:id/claims` | solver | Claims up to `size` aircraft (2 to 8, default 4) for `hold_minutes` (1 to 480, default 30) |
 | `GET /claims`, `/claims/:id` | solver | The caller's open claims, or one with all that's needed to solve it |
 | `POST /claims/:id/proposal` | solver | Proposes `routes`: each aircraft's flight ids, in flying order |
-| `DELETE /claims/:id` | solver | Gives the aircraft back |
+| `DELETE /claims/:id` | solver | Gives the aircraft back. A planner may end anyone's claim this way, lapsed or not |
 
 Members, schedules, changes and a schedule's claims come in pages: pass a reply's `next` as `?from=`
 until there's none. To retry a write safely, send an `idempotency-key` header. `GET /healthz` is a

@@ -6,6 +6,7 @@ import ./grouping { Candidate, GroupSize }
 import ./meeting { ever_meet }
 import ./paging
 import ./refusals { refuse }
+import ./roles { Role }
 import ./route { Route }
 import ./state { Assignment, Claimed, Portion, State }
 
@@ -178,6 +179,23 @@ pub fn own_claim(state: State, solver: Str, id: Str) -> Portion {
   portion = error.found(state.claims.get(id))
   if portion.solver != solver { fail error.not_found() }
   portion
+}
+
+// A planner may release anyone's claim, and a solver only their own.
+pub fn release(edit state: State, id: Str, caller: Str, role: Role) {
+  claim succeeds
+    == ((old state.claims).row(id) is some(portion)
+      and (portion.solver == caller or role is :planner | :admin))
+  claim if fails { identical(state, old state) }
+
+  // The claim is gone, and nothing else has changed.
+  claim if succeeds { state.claims.row(id) is none }
+  claim state.claims.differs_only_at(old state.claims, id)
+  claim identical(state, State { ..old state, claims: state.claims })
+
+  portion = error.found(state.claims.get(id))
+  if portion.solver != caller and role.rank < Role.planner.rank { fail error.not_found() }
+  state.claims.remove(id)
 }
 
 pub fn release_all(edit state: State, solver: Str) {

@@ -55,6 +55,36 @@ test "a proposal that races its schedule's removal leaves nothing behind" {
   })
 }
 
+test "if a planner ends a claim as its proposal arrives, just one of them succeeds" {
+  with_server(() => {
+    (priya, ravi) = (appoint("priya", "planner"), appoint("ravi", "solver"))
+    schedule = uploaded_path(priya, monday())
+    path = claimed_path(ravi, schedule)
+    (proposed, ended) =
+      simulate(only: [], () => tasks.all(() => propose_swap(ravi, path), () => priya.delete(path)))
+    expect (proposed.status(), ended.status()) is (201, 404) | (404, 204)
+
+    merges = Int(proposed.status() == 201)
+    expect priya.get("{schedule}/changes").int_at("changes.size") == merges
+    expect priya.get(schedule).int_at("cost") == monday_cost - merges * swap_saving
+    expect priya.get("{schedule}/claims").int_at("claims.size") == 0
+  })
+}
+
+test "whatever fails, a claim is either ended for good, or still listed and usable" {
+  set_time_limit(5m)
+  with_server(() => {
+    (planner, ravi) = (admin(), appoint("ravi", "solver"))
+    schedule = uploaded_path(planner, monday())
+    path = claimed_path(ravi, schedule)
+    reply = simulate(() => planner.delete(path))
+
+    is_ended = planner.get("{schedule}/claims").int_at("claims.size") == 0
+    if reply.end is :status(204) { expect is_ended }
+    expect propose_swap(ravi, path).status() == if is_ended { 404 } else { 201 }
+  })
+}
+
 test "if the clock goes back and revives a hold, neither claim overrides the other" {
   with_server(() => {
     (ravi, uday) = (appoint("ravi", "solver"), appoint("uday", "solver"))

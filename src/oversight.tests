@@ -1,9 +1,9 @@
-// How planners see who holds aircraft.
+// How planners see who holds aircraft, and free them.
 import json
 import server/scenarios { Reply, TestClient, anonymous, kill, start, wait }
 import ./scenes {
-  admin, appoint, claimed_path, give_role, hub, monday, sign_up, swap, tails_in, uploaded_path,
-  with_server,
+  admin, appoint, claimed_path, give_role, hub, monday, monday_cost, sign_up, swap, tails_in,
+  uploaded_path, with_server,
 }
 
 with scenarios
@@ -140,5 +140,96 @@ test "a schedule's claims come in pages, oldest first, without another schedule'
     for cursor in ["nonsense", priya.get("{other}/claims?limit=2").text_at("next")] {
       expect paths_in(priya.get("{schedule}/claims?from={cursor}")) == paths
     }
+  })
+}
+
+test "a solver can't end another's claim, and a planner can't read or use it" {
+  with_server(() => {
+    (priya, ravi, meera) = appoint_team()
+    schedule = uploaded_path(priya, monday())
+    path = path_of(claim_pair(ravi, schedule, minutes: 480))
+    refusal = meera.delete(path)
+    expect refusal.status() == 404 and refusal.body == meera.delete("/claims/unknown").body
+
+    expect priya.get(path).status() == 404
+    expect priya.post("{path}/proposal", swap).status() == 404
+    expect priya.get("/claims").body == no_claims
+    expect paths_in(priya.get("{schedule}/claims")) == [path]
+  })
+}
+
+test "once a planner or an admin ends a claim, it can't be used, and its aircraft are free" {
+  role = each("planner", "admin")
+  with_server(() => {
+    (priya, ravi) = (appoint("priya", role), appoint("ravi", "solver"))
+    schedule = uploaded_path(priya, monday())
+    plan = priya.get(schedule)
+    path = path_of(claim_pair(ravi, schedule, minutes: 480))
+    expect priya.delete(path).status() == 204
+    expect priya.delete(path).status() == 404
+
+    expect ravi.post("{path}/proposal", swap).status() == 404
+    expect ravi.get(path).status() == 404 and ravi.delete(path).status() == 404
+    expect ravi.get("/claims").body == no_claims
+    expect priya.get("{schedule}/claims").body == no_claims
+    expect priya.get("{schedule}/changes").int_at("changes.size") == 0
+    expect priya.get(schedule).body == plan.body and plan.int_at("cost") == monday_cost
+    expect tails_in(claim_pair(appoint("meera", "solver"), schedule)) == ["VT-AAA", "VT-BBB"]
+  })
+}
+
+test "a planner may end an admin's claim, but not once they're only a solver" {
+  with_server(() => {
+    (asha, priya) = (admin(), appoint("priya", "planner"))
+    schedule = uploaded_path(priya, monday())
+    expect priya.delete(claimed_path(asha, schedule)).status() == 204
+    expect give_role(asha, "priya", "solver").status() == 200
+    expect priya.delete(claimed_path(asha, schedule)).status() == 404
+  })
+}
+
+test "ending a lapsed claim leaves a later hold on the same aircraft" {
+  with_server(() => {
+    (priya, ravi, meera) = appoint_team()
+    schedule = uploaded_path(priya, monday())
+    lapsed = path_of(claim_pair(meera, schedule, minutes: 1))
+    wait(1m)
+    holding = path_of(claim_pair(ravi, schedule))
+    kill()
+    start([])
+
+    expect priya.delete(lapsed).status() == 204
+    refusal = claim_pair(meera, schedule)
+    expect refusal.status() == 409 and refusal.text_at("error") == "nothing_to_claim"
+    expect ravi.post("{holding}/proposal", swap).body == `{"change":1,"saving":390000}`
+    expect priya.get("{schedule}/claims").body == no_claims
+  })
+}
+
+test "ending a claim between pages skips no other" {
+  ended = each(0, 1)
+  with_server(() => {
+    (priya, ravi, meera) = appoint_team()
+    (other, schedule) = (uploaded_path(priya, monday()), uploaded_path(priya, hub(6)))
+    paths = [ravi, meera, ravi].map(solver => path_of(claim_pair(solver, schedule)))
+    first = priya.get("{schedule}/claims?limit=2")
+    expect paths_in(first) == paths[..2]
+
+    expect priya.delete(paths[ended]).status() == 204
+    second = priya.get("{schedule}/claims?limit=2&from={first.text_at("next")}")
+    expect paths_in(second) == paths[2..] and not second.body.contains("next")
+    expect priya.get("{other}/claims").body == no_claims
+  })
+}
+
+test "an ended claim doesn't count toward its solver's 50, and the others stay" {
+  with_server(() => {
+    (priya, ravi) = (appoint("priya", "planner"), appoint("ravi", "solver"))
+    schedule = uploaded_path(priya, hub(102))
+    paths = List.filled_by(50, _ => path_of(claim_pair(ravi, schedule)))
+    expect priya.delete(paths[0]).status() == 204
+    expect paths_in(ravi.get("/claims")) == paths[1..]
+    expect claim_pair(ravi, schedule).status() == 201
+    expect claim_pair(ravi, schedule).text_at("error") == "too_many_claims"
   })
 }

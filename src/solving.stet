@@ -11,7 +11,7 @@ import ./grouping { GroupSize }
 import ./merging
 import ./paging
 import ./proposal { Proposal }
-import ./roles { Solver }
+import ./roles { Role, Solver }
 import ./state { database, Portion, State }
 import ./views { RouteView }
 
@@ -119,8 +119,7 @@ fn show_claim(solver: Solver, request: Request, id: Str) -> ClaimView {
 
 fn release_claim(solver: Solver, request: Request, id: Str) -> Response {
   database.write(request, solver.caller, (state, tx) => {
-    _ = claiming.own_claim(state, tx.user_id, id)
-    state.claims.remove(id)
+    claiming.release(edit state, id, tx.user_id, Role.of_rank(tx.role))
     http.empty(204)
   })
 }

@@ -66,7 +66,7 @@ test "solvers who ask at the same time get separate aircraft" {
   })
 }
 
-test "only its solver sees or releases a claim, which frees its aircraft" {
+test "no other solver sees or releases a claim, and releasing it frees its aircraft" {
   with_server(() => {
     claims = "{uploaded_path(admin(), monday())}/claims"
     (ravi, uday) = (appoint("ravi", "solver"), appoint("uday", "solver"))
