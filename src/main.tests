@@ -3,7 +3,7 @@ import json
 import random { Rng }
 import server/scenarios { Reply, TestClient, kill, move_clock, start }
 import ./model { model_is_linked, model_meet, model_total, random_schedule, rearrange }
-import ./scenes { admin, appoint, tails_in, uploaded_path, with_server }
+import ./scenes { appoint, tails_in, uploaded_path, with_server }
 import ./upload { UploadedAircraft }
 
 with scenarios
@@ -31,6 +31,7 @@ data Entry {
 
 data World {
   schedule: Text,
+  planner: TestClient,
   solvers: List<TestClient>,
   plan: List<UploadedAircraft>,
   tickets: List<Ticket> = [],
@@ -176,8 +177,23 @@ fn read_entry(page: Reply, at: Str) -> Entry {
   }
 }
 
-fn World.compare(self, planner: TestClient) {
-  (plan, page) = (planner.get(@schedule), planner.get("{@schedule}/changes?limit=200"))
+// The planner's list has every open claim, oldest first, and no other.
+fn World.compare_claims(self) {
+  page = @planner.get("{@schedule}/claims")
+  expect page.int_at("claims.size") == @tickets.size
+  for index, ticket in @tickets {
+    at = "claims.{index}"
+    expect "/claims/{page.text_at("{at}.id")}" == ticket.path
+    expect page.text_at("{at}.solver") == names[ticket.solver]
+    expect json.decode<Bool>(page.json_at("{at}.holding")) == (ticket.minutes_left > 0)
+    expect json.decode<List<Text>>(page.json_at("{at}.aircraft")).sorted()
+      == ticket.aircraft.map(each => "{each.tail}")
+  }
+}
+
+fn World.compare(self) {
+  @compare_claims()
+  (plan, page) = (@planner.get(@schedule), @planner.get("{@schedule}/changes?limit=200"))
   expect plan.int_at("cost") == model_total(@plan)
   for index, aircraft in @plan {
     expect plan.json_at("routes.{index}.flights") == json.encode(aircraft.flights)
@@ -196,6 +212,16 @@ fn World.compare(self, planner: TestClient) {
   }
 }
 
+fn World.end_claim(edit self, index: Int, is_by_planner: Bool) {
+  ticket = @tickets.remove(index)
+  expect @solvers[(ticket.solver + 1) % names.size].delete(ticket.path).status() == 404
+  owner = @solvers[ticket.solver]
+  caller = if is_by_planner { @planner } else { owner }
+  expect caller.delete(ticket.path).status() == 204
+  expect owner.post("{ticket.path}/proposal", `{"routes":{}}`).status() == 404
+  @outcomes.add(if is_by_planner { "ended" } else { "released" })
+}
+
 fn World.take_step(edit self, edit rng: Rng) {
   step = if @tickets.is_empty() { 0 } else { rng.below(20) }
   index = rng.below(max(@tickets.size, 1))
@@ -203,11 +229,7 @@ fn World.take_step(edit self, edit rng: Rng) {
     0..=2 if @tickets.size < 6 => {
       @take_claim(rng.below(names.size), 2 + rng.below(3), minutes: 30 + 60 * rng.below(2))
     }
-    0..=3 => {
-      ticket = @tickets.remove(index)
-      expect @solvers[(ticket.solver + 1) % names.size].delete(ticket.path).status() == 404
-      expect @solvers[ticket.solver].delete(ticket.path).status() == 204
-    }
+    0..=3 => @end_claim(index, is_by_planner: rng.chance(0.5))
     4 => {
       move_clock(1h)
       for edit ticket in @tickets { ticket.minutes_left -= 60 }
@@ -220,18 +242,22 @@ fn World.take_step(edit self, edit rng: Rng) {
 fn play(seed: Int, steps: Int) -> Set<Text> {
   var rng = random.new(seed), outcomes = Set<Text>()
   with_server(() => {
-    (planner, given) = (admin(), random_schedule(edit rng))
+    (planner, given) = (appoint("priya", "planner"), random_schedule(edit rng))
     var world = World {
       schedule: uploaded_path(planner, json.encode(given)),
+      planner,
       solvers: names.map(name => appoint(name, "solver")),
       plan: given.aircraft,
     }
 
-    for _ in 0..steps { world.take_step(edit rng) }
+    for _ in 0..steps {
+      world.take_step(edit rng)
+      world.compare_claims()
+    }
 
     kill()
     start([])
-    world.compare(planner)
+    world.compare()
     outcomes = world.outcomes
   })
 
@@ -250,7 +276,7 @@ test "long runs agree with the model, and meet every outcome" {
   for seed in 1..=3 { outcomes.add_all(play(seed, 600)) }
 
   expect outcomes.keys().sorted() == [
-    "accepted", "aircraft_changed", "aircraft_held", "flight_dropped", "flight_repeated",
-    "maintenance_overdue", "no_saving", "nothing_to_claim", "too_soon", "wrong_airport",
+    "accepted", "aircraft_changed", "aircraft_held", "ended", "flight_dropped", "flight_repeated",
+    "maintenance_overdue", "no_saving", "nothing_to_claim", "released", "too_soon", "wrong_airport",
   ]
 }
