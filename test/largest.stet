@@ -23,6 +23,8 @@ data Routes is Json { id: Text, cost: Int, routes: List<Route> }
 data Proposal is Json { routes: Map<Text, List<Text>> }
 data Change is Json { saving: Int }
 data History is Json { changes: List<Change>, next: Text? }
+data Claim is Json { id: Text, solver: Text, holding: Bool, aircraft: List<Text> }
+data Claims is Json { claims: List<Claim> }
 
 fn start() -> exec.Child {
   program = settings.program("PROGRAM") else panic("PROGRAM isn't set")
@@ -117,6 +119,25 @@ fn recorded_savings(api: web.Client, schedule: Str) -> Int {
   }
 }
 
+// One solver holds as many aircraft as they may, and the planner frees them all.
+fn hoard_and_free(planner: web.Client, ravi: web.Client, schedule: Str) {
+  for _ in 0..50 {
+    _ = ravi.post_json<Routes>("/schedules/{schedule}/claims", `{"size":8,"hold_minutes":480}`)
+  }
+
+  claims = planner.get_json<Claims>("/schedules/{schedule}/claims").claims
+  held =
+    claims.filter(each => each.solver == "ravi" and each.holding).flat_map(each => each.aircraft)
+  if claims.size != 50 or Set.of(held).size != 400 { panic("the list of claims is wrong") }
+
+  for each in claims {
+    _ = planner.request("/claims/{each.id}", web.Request { method: "DELETE" })
+  }
+
+  left = planner.get_json<Claims>("/schedules/{schedule}/claims").claims
+  if not left.is_empty() { panic("an ended claim is still listed") }
+}
+
 fn main() {
   url = settings.url("URL") else panic("URL isn't set")
   var api = web.Client { site: web.site(url) }, server = start()
@@ -127,6 +148,15 @@ fn main() {
   uploaded = api.post_json<Uploaded>("/schedules", schedule_json(fleet))
   swaps = tasks.map_index(solver_count, _ => solve(api, uploaded.id)).sum()
   if swaps == 0 { panic("nothing was improved") }
+
+  joined = api.post_json<Session>("/join", `{"name":"ravi","password":"a long password"}`)
+  _ = api.request("/members/ravi/role", web.Request {
+    method: "PUT",
+    body: :json(`{"role":"solver"}`),
+  })
+
+  ravi = web.Client { site: web.site(url), auth: web.bearer_from_secret(copy joined.token, url) }
+  hoard_and_free(api, ravi, uploaded.id)
 
   _ = exec.stop(server, :kill, 0s)
   server = start()
