@@ -68,6 +68,17 @@ A refusal has an `error` code and a `message`. The ones below have `details` too
 | 409 | a proposal | `aircraft_changed`, `aircraft_held` |
 | 409 | a claim | `nothing_to_claim`, `too_many_claims` |
 
+## For planners
+- **Names aren't verified.** Anyone may join under any free name, even an email address or one that
+  looks like a member's. Before you give an account a role, hear from the person that it's theirs.
+- **Any solver you admit can learn every schedule's demand and fares,** by claiming and releasing
+  its aircraft.
+- **Set `ready` to the end of any maintenance that runs into the first morning.** The night before
+  `first_day` is taken as over, so a solver could otherwise give that aircraft a flight at 00:30.
+- **If solvers get `nothing_to_claim`,** see who holds the aircraft with
+  `GET /schedules/:id/claims`, and free them with `DELETE /claims/:id`. That solver may claim again.
+  To stop them, make them a newcomer, which also ends all of their claims.
+
 ## A schedule
 [examples/monday.json](examples/monday.json) is a whole one. It may have up to 62 days, 1,000
 aircraft and 50,000 flights. Money is in whole rupees. Times are in whole minutes, with an offset.
@@ -118,6 +129,11 @@ starts overdue, or what a removed schedule left behind.
   is that a group is as large as it can be.
 - A claim is opened unless its solver has 50 already. It shows the stored routes and their prices,
   and only while they have the versions that it recorded.
+- A page of a schedule's claims has only stored claims of that schedule. That the pages miss none,
+  go oldest first and give each solver's name is only tested.
+- An open claim is released if, and only if, the caller is its solver, a planner or an admin. That
+  removes it, and changes no plan, no history and no other claim. Finding the caller's role is only
+  tested.
 - A merge gives each claimed aircraft the flights that the solver listed for it, in that order, or
   leaves it its own if it isn't mentioned. It changes no other aircraft, and nothing if it refuses.
 - A merge refuses no proposal that has exactly the claim's flights on the claim's aircraft, can be
@@ -136,13 +152,15 @@ changes a plan without making it cheaper, records a saving or a cost that isn't 
 rewrites the history, or removes more than 25 of its rows at once.
 
 ## What's only tested
-- Who may use each route, and that solvers can't read each other's claims.
+- Who may use each route, and that only its solver can read a claim by `GET /claims/:id`.
 - That no reply tells a newcomer that a schedule exists, or a solver which of the others made a
   change or holds a claim.
 - That past success steers the choice of groups.
 - Reading a request, passing it to the functions above, and writing the reply. Random runs of the
-  whole service, with three solvers, are compared with a plain model of the rules: its groups,
-  holds, refusals, plan and history.
+  whole service, with three solvers and a planner, are compared with a plain model of the rules:
+  its groups, holds, list of claims, refusals, plan and history.
 - That crashes, disk faults, retries and races leave a merge whole or absent.
+- That an ended claim stays ended, even after a crash or a disk fault, and that if it's ended just
+  as its proposal arrives, only one of the two succeeds.
 - The largest schedule, on the built program, with four solvers at once.
 - Removing a history of ten million moves (slow/long_history.stet, which is run by hand).
