@@ -10,7 +10,7 @@ import ./claiming
 import ./fleet { Tail }
 import ./paging
 import ./roles { Planner }
-import ./state { Change, database, Move, Portion, State }
+import ./state { Change, database, Move, State }
 import ./upload { Upload }
 import ./views { RouteView }
 
