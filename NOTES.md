@@ -1,11 +1,7 @@
 # Notes
 
 ## Open questions
-- **Does it matter where an aircraft ends the schedule, or which type flies a route?** The spec
-  doesn't say so. Here an aircraft may end anywhere, and any type may fly any flight in the
-  published time. Range, runways and crews aren't known to the service. So a saving can leave an
-  aircraft far from a base and due for maintenance, at no cost to this schedule. The alternative is
-  to let a planner say where each aircraft has to end.
+None.
 
 ## Rules that must always hold
 1. Every flight has exactly one aircraft. None is dropped, flown twice or altered.
@@ -20,6 +16,9 @@
 9. Ending a claim changes no plan, no history and no other claim, and an ended claim can never
    change the plan.
 10. A solver can't end another's claim, or learn who holds an aircraft.
+11. No plan ever breaks a limit that its upload gave, however many changes are merged.
+12. Limits change no price, and never refuse an improvement that keeps them.
+13. A solver can tell from its claim alone whether a proposal keeps the limits.
 
 ## Other rules
 - The service serves one airline. Every planner sees every schedule, and every solver may claim in
@@ -32,9 +31,16 @@
 - A night is 22:00 to 06:00 in India, at every base. The night that ends on the first morning is
   taken as over, so only a later `ready` keeps a 00:30 flight from an aircraft in maintenance.
 - A saving may leave more passengers behind, since their fares are counted.
+- Where no limit is given, any type may fly any flight and an aircraft may end anywhere, even far
+  from a base and due for maintenance. Crews are outside the service.
+- A repeat in `barred_airports` or `allowed_types` changes nothing, but counts toward the list's
+  100 or 8. A barred airport needn't appear in the schedule. An aircraft may stand at one.
+- If several limits or other rules of flying are broken, any one may be named. A broken limit comes
+  ahead of `no_saving`, and after a proposal's 409s.
 - Two routes meet if their aircraft are on the ground at one airport in the same minute, and at
-  least one has a flight still to come. Time before an aircraft is `ready` doesn't count. In a
-  group, each aircraft meets at least one other, and all are linked.
+  least one has a flight still to come. Time before an aircraft is `ready` doesn't count, nor does
+  time after the minute of its `ends_by`. No other limit affects groups. In a group, each aircraft
+  meets at least one other, and all are linked.
 - The service chooses the group. It's smaller than was asked for if no other free aircraft meets it.
 - An aircraft's chance of starting a group goes by (wins + 1) / (tries + 2). Its chance of joining
   one goes by that, and by the same figure for it beside each member. Every claim is a try. A win
@@ -54,7 +60,7 @@
   first reply.
 - If the clock goes back and revives a hold on aircraft that were claimed again, neither claim can
   be used until one is released or lapses.
-- A schedule can't be edited. To change its flights or prices, upload another.
+- A schedule can't be edited. To change its flights, prices or limits, upload another.
 - A removed schedule is gone at once. If its history is long, that's cleared from the store in the
   background, even across a restart.
 - A flight departs on one of the schedule's days, in Indian time, and lasts at most a day. Its id is
