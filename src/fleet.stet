@@ -18,6 +18,8 @@ pub type Seats = Int where 0 <= it <= 10_000
 // A price in whole rupees, up to one crore.
 pub type Rupees = Int where 0 <= it <= 10_000_000
 
+pub type AllowedTypes = List<Code> where 1 <= it.size <= 8, "must have 1 to 8 types"
+
 pub data Flight {
   id: FlightId,
   from: Airport,
@@ -27,14 +29,16 @@ pub data Flight {
   demand: Seats,
   fare: Rupees,                     // What's lost for each passenger who can't be seated.
   turnaround_minutes: Minutes = 0,  // After this flight, if it needs longer than its aircraft does.
+  allowed_types: AllowedTypes? = none,
 }
   where 0 < @arrives.minute - @departs.minute <= minutes_per_day,
     "must arrive after it departs, and within a day"
 
 pub Flight is Json
 
-pub type Bases = List<Airport> where it.size <= 100, "can't have more than 100 airports"
+pub type Airports = List<Airport> where it.size <= 100, "can't have more than 100 airports"
 pub type MaintenanceMinutes = Int where 1 <= it <= night_minutes
+pub type FlightMinutes = Int where 1 <= it <= minutes_per_day
 pub type Nights = Int where 0 <= it <= max_days
 
 // A night is "away" unless the aircraft spends `maintenance_minutes` of it, without a break, at
@@ -46,9 +50,11 @@ pub data AircraftType {
   cost_per_minute: Rupees,
   cost_per_night_away: Rupees,
   turnaround_minutes: Minutes,
-  maintenance_bases: Bases,
+  maintenance_bases: Airports,
   maintenance_minutes: MaintenanceMinutes,
   max_nights_away: Nights,  // In a row.
+  barred_airports: Airports? = none,
+  max_flight_minutes: FlightMinutes? = none,
 }
 
 pub AircraftType is Json

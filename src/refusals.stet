@@ -47,5 +47,23 @@ pub fn unworkable(problem: Unworkable, period: Period) -> error.Error {
       `{aircraft} needs maintenance by the night that begins at {night}.`,
       [aircraft, ("night", "{Time { minute: period.night(night).from }}")],
     )
+    :breaks(:airport_barred(flight, airport)) => refuse(
+      422,
+      "airport_barred",
+      `{aircraft} can't fly {flight}, since its type is barred from {airport}.`,
+      [aircraft, ("flight", flight), ("airport", airport)],
+    )
+    :breaks(:out_of_range(flight)) => refuse(
+      422,
+      "out_of_range",
+      `{flight} is longer than the type of {aircraft} may fly.`,
+      [aircraft, ("flight", flight)],
+    )
+    :breaks(:type_not_allowed(flight)) => refuse(
+      422,
+      "type_not_allowed",
+      `{flight} doesn't allow the type of {aircraft}.`,
+      [aircraft, ("flight", flight)],
+    )
   }
 }

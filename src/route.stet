@@ -5,10 +5,13 @@ import ./calendar { Period }
 import ./connections { connects, first_miss, Miss }
 import ./costs { Cost, price, true_cost }
 import ./fleet { Aircraft, Flight, FlightId, Tail }
+import ./limits { Breach, first_breach, keeps_limits }
 import ./maintenance { first_overdue_night, is_never_overdue }
 
 pub spec fn is_workable(aircraft: Aircraft, flights: [Flight], period: Period) -> Bool {
-  connects(aircraft, flights) and is_never_overdue(aircraft, flights, period)
+  connects(aircraft, flights)
+    and is_never_overdue(aircraft, flights, period)
+    and keeps_limits(aircraft, flights)
 }
 
 pub type Route {
@@ -20,10 +23,11 @@ pub type Route {
   // claims are also run on each row that's loaded.
   claim first_miss(@aircraft, @flights) is none
   claim first_overdue_night(@aircraft, @flights, @period) is none
+  claim first_breach(@aircraft, @flights) is none
 
 pub Route is store.Row, Equal
 
-pub type Fault = misses(Miss) | overdue(night: Int)
+pub type Fault = misses(Miss) | overdue(night: Int) | breaks(Breach)
 pub data Unworkable { tail: Tail, fault: Fault }
 
 pub fn Route.new(take aircraft: Aircraft, take flights: List<Flight>, period: Period) -> Route {
@@ -38,6 +42,10 @@ pub fn Route.new(take aircraft: Aircraft, take flights: List<Flight>, period: Pe
 
   if first_overdue_night(aircraft, flights, period) is some(night) {
     fail Unworkable { tail: aircraft.tail, fault: :overdue(night) }
+  }
+
+  if first_breach(aircraft, flights) is some(breach) {
+    fail Unworkable { tail: aircraft.tail, fault: :breaks(breach) }
   }
 
   Route { aircraft, flights, period }

@@ -1,4 +1,5 @@
 // Turns what a planner uploads into a plan, or refuses it.
+import error
 import json { Json }
 import ./calendar { Days, FirstDay, Period, Time }
 import ./fleet { Aircraft, AircraftType, Airport, Code, Flight, Nights, Tail }
@@ -61,11 +62,24 @@ spec fn Upload.can_fly(self, given: UploadedAircraft) -> Bool {
   }
 }
 
+spec fn Upload.allows_only_listed_types(self) -> Bool {
+  every given in @aircraft {
+    every flight in given.flights {
+      if flight.allowed_types is some(names) {
+        every name in names {
+          any model in @types { model.name == name }
+        }
+      }
+    }
+  }
+}
+
 spec fn Upload.is_acceptable(self) -> Bool {
   @aircraft.sum(given => given.flights.size) <= 50_000
     and are_distinct(flight_ids(@aircraft))
     and are_distinct(@aircraft.map(given => given.tail))
     and are_distinct(@types.map(model => model.name))
+    and @allows_only_listed_types()
     and every given in @aircraft { @can_fly(given) }
 }
 
@@ -93,11 +107,28 @@ pub fn Upload.routes(self) -> List<Route> {
   refuse_repeats(ids, "flight")
   refuse_repeats(@aircraft.map(given => given.tail), "aircraft")
   refuse_repeats(@types.map(model => model.name), "type")
+  @check_allowed_types()
 
   var routes = List<Route>()
   for given in @aircraft { routes.push(@route_of(given)) }
 
   routes
+}
+
+fn unknown_type(name: Str) -> error.Error {
+  refuse(422, "unknown_type", `There's no type {type}.`, [("type", name)])
+}
+
+fn Upload.check_allowed_types(self) {
+  claim succeeds == @allows_only_listed_types()
+
+  listed = Set.of(@types.map(model => model.name))
+  for given in @aircraft {
+    for flight in given.flights {
+      names = flight.allowed_types else continue
+      if names.first_where(name => not listed.has(name)) is some(name) { fail unknown_type(name) }
+    }
+  }
 }
 
 fn Upload.route_of(self, given: UploadedAircraft) -> Route {
@@ -107,7 +138,7 @@ fn Upload.route_of(self, given: UploadedAircraft) -> Route {
 
   period = @period()
   model = @types.first_where(model => model.name == given.type_name)
-    else fail refuse(422, "unknown_type", `There's no type {type}.`, [("type", given.type_name)])
+    else fail unknown_type(given.type_name)
   if given.flights.first_where(flight => not period.has(flight.departs)) is some(stray) {
     fail refuse(422, "outside_period", `{flight} doesn't depart on one of the schedule's days.`, [
       ("flight", stray.id),

@@ -1,0 +1,159 @@
+// The limits that planners give with an upload, through the whole service.
+import json
+import server/scenarios { Reply, TestClient }
+import ./scenes { admin, monday, monday_cost, swap, uploaded_path, with_server }
+
+with scenarios
+
+// Gives a limit, such as `"pinned": true`, to the type, aircraft or flight with this name.
+fn limited(schedule: Str, name: Str, limit: Str) -> Text {
+  key = if name.starts_with("VT-") {
+    "tail"
+  } else if name.starts_with("XY") {
+    "id"
+  } else {
+    "name"
+  }
+
+  member = "\"{key}\": \"{name}\""
+  expect schedule.count(member) == 1
+  schedule.replace(member, "{member}, {limit}")
+}
+
+// Monday, with VT-AAA free to stay away, less demand for XY203, and one more A320.
+fn wider() -> Text {
+  extra = """
+    \{"tail": "VT-DDD", "type": "A320", "starts_at": "DEL", "flights": [
+      \{"id": "XY401", "from": "DEL", "to": "GOI", "demand": 100, "fare": 5000,
+       "departs": "2027-03-01T15:00:00+05:30", "arrives": "2027-03-01T17:30:00+05:30"}]},
+    """
+  monday()
+    .replace(`"nights_away": 1`, `"nights_away": 0`)
+    .replace(`"demand": 225`, `"demand": 150`)
+    .replace(`"aircraft": [`, "\"aircraft\": [{extra}")
+}
+
+const trade = `{"routes":{"VT-AAA":["XY201","XY202","XY203"],"VT-BBB":["XY101","XY102"]}}`
+
+// A saving, or a 422's code and details, as in "out_of_range aircraft=VT-AAA flight=XY203".
+fn outcome(reply: Reply) -> Text {
+  if reply.status() == 201 { return "saves {reply.int_at("saving")}" }
+  expect reply.status() == 422
+  details = json.decode<Map<Text, Text>>(reply.json_at("details"))
+  "{reply.text_at("error")} {details.map((name, value) => "{name}={value}").join(" ")}"
+}
+
+fn upload(planner: TestClient, schedule: Str) -> Reply { planner.post("/schedules", schedule) }
+
+// Returns the new claim's path.
+fn claim_all(solver: TestClient, schedule_path: Str) -> Text {
+  "/claims/{solver.post("{schedule_path}/claims", `{"size":8}`).text_at("id")}"
+}
+
+fn propose(solver: TestClient, claim_path: Str, routes: Str) -> Text {
+  outcome(solver.post("{claim_path}/proposal", routes))
+}
+
+// The outcome of a proposal on a fresh upload.
+fn try_on(planner: TestClient, schedule: Str, routes: Str) -> Text {
+  propose(planner, claim_all(planner, uploaded_path(planner, schedule)), routes)
+}
+
+// Where a plan or a claim has this aircraft's route.
+fn route_in(reply: Reply, tail: Str) -> Text {
+  List
+      .filled_by(reply.int_at("routes.size"), index => "routes.{index}")
+      .first_where(at => reply.text_at("{at}.aircraft.tail") == tail)
+    else panic("it has no {tail}")
+}
+
+test "a type flies no flight from or to an airport that it's barred from" {
+  with_server(() => {
+    asha = admin()
+    schedule = uploaded_path(asha, limited(monday(), "A320", `"barred_airports": ["PAT"]`))
+    (plan, path) = (asha.get(schedule), claim_all(asha, schedule))
+    expect plan.int_at("cost") == monday_cost
+    for shown in [plan, asha.get(path)] {
+      expect shown.json_at("{route_in(shown, "VT-AAA")}.aircraft.type.barred_airports") == `["PAT"]`
+    }
+
+    expect propose(asha, path, swap) == "airport_barred aircraft=VT-AAA flight=XY201 airport=PAT"
+    expect asha.get(path).status() == 200 and asha.get(schedule).body == plan.body
+    expect asha.get("{schedule}/changes").int_at("changes.size") == 0
+
+    for barred in [`["KUU"]`, `["KUU", "KUU"]`, `[]`] {
+      expect try_on(asha, limited(monday(), "A320", "\"barred_airports\": {barred}"), swap)
+        == "saves 390000"
+    }
+
+    expect outcome(upload(asha, limited(monday(), "A320", `"barred_airports": ["MAA"]`)))
+      == "airport_barred aircraft=VT-CCC flight=XY301 airport=MAA"
+  })
+}
+
+test "a type flies no flight that's longer than its range" {
+  with_server(() => {
+    asha = admin()
+    expect upload(asha, wider()).int_at("cost") == 3_645_000
+    [too_short, short, enough] = [149, 159, 160].map(
+      minutes => limited(wider(), "A320", "\"max_flight_minutes\": {minutes}")
+    ) else panic("there are three")
+    expect try_on(asha, short, trade) == "out_of_range aircraft=VT-AAA flight=XY203"
+    expect try_on(asha, enough, trade) == "saves 485000"
+    expect outcome(upload(asha, too_short)) == "out_of_range aircraft=VT-DDD flight=XY401"
+  })
+}
+
+test "a flight is flown only by the types that it allows, and takes its list with it" {
+  with_server(() => {
+    asha = admin()
+    expect try_on(asha, limited(monday(), "XY101", `"allowed_types": ["A320"]`), swap)
+      == "type_not_allowed aircraft=VT-BBB flight=XY101"
+
+    schedule = uploaded_path(asha, limited(monday(), "XY101", `"allowed_types": ["A320", "A321"]`))
+    expect propose(asha, claim_all(asha, schedule), swap) == "saves 390000"
+    plan = asha.get(schedule)
+    moved = "{route_in(plan, "VT-BBB")}.flights.0"
+    expect plan.text_at("{moved}.id") == "XY101"
+    expect plan.json_at("{moved}.allowed_types") == `["A320","A321"]`
+
+    for (allowed, refusal) in [
+      (`["A321"]`, "type_not_allowed aircraft=VT-AAA flight=XY101"),
+      (`["A320", "B737"]`, "unknown_type type=B737"),
+      (`["B737"]`, "unknown_type type=B737"),
+    ] {
+      expect outcome(upload(asha, limited(monday(), "XY101", "\"allowed_types\": {allowed}")))
+        == refusal
+    }
+  })
+}
+
+test "a flight that allows a type doesn't lift that type's limits" {
+  with_server(() => {
+    allowed = limited(monday(), "XY201", `"allowed_types": ["A320", "A321"]`)
+    expect try_on(admin(), limited(allowed, "A320", `"barred_airports": ["PAT"]`), swap)
+      == "airport_barred aircraft=VT-AAA flight=XY201 airport=PAT"
+  })
+}
+
+fn repeated(code: Str, times: Int) -> Text { json.encode(List.filled(times, "{code}")) }
+
+test "a limit has to be well formed" {
+  with_server(() => {
+    asha = admin()
+    for (name, field, value, status) in [
+      ("A320", "barred_airports", repeated("KUU", 100), 201),
+      ("A320", "barred_airports", repeated("KUU", 101), 400),
+      ("A320", "barred_airports", repeated("kuu", 1), 400),
+      ("A320", "max_flight_minutes", "0", 400),
+      ("A320", "max_flight_minutes", "1", 422),
+      ("A320", "max_flight_minutes", "1440", 201),
+      ("A320", "max_flight_minutes", "1441", 400),
+      ("XY101", "allowed_types", "[]", 400),
+      ("XY101", "allowed_types", repeated("A320", 8), 201),
+      ("XY101", "allowed_types", repeated("A320", 9), 400),
+    ] {
+      expect upload(asha, limited(monday(), name, "\"{field}\": {value}")).status() == status
+    }
+  })
+}
