@@ -1,0 +1,1 @@
+”+Ç√ÏE6pµSÂ2f‘»¨yN4Åﬂ0]£∫:àRNV53
