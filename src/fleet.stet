@@ -65,6 +65,8 @@ pub data Aircraft {
   starts_at: Airport,   // Where it can first depart,
   ready: Time,          // and when.
   nights_away: Nights,  // How many it has had in a row when the schedule begins.
+  ends_at: Airport? = none,
+  ends_by: Time? = none,
 }
 
 pub Aircraft is Json { model as "type" }

@@ -35,6 +35,9 @@ fn wider() -> Text {
 
 const trade = `{"routes":{"VT-AAA":["XY201","XY202","XY203"],"VT-BBB":["XY101","XY102"]}}`
 
+const relay =
+  `{"routes":{"VT-AAA":["XY201","XY202","XY401"],"VT-BBB":["XY101","XY102","XY203"],"VT-DDD":[]}}`
+
 // A saving, or a 422's code and details, as in "out_of_range aircraft=VT-AAA flight=XY203".
 fn outcome(reply: Reply) -> Text {
   if reply.status() == 201 { return "saves {reply.int_at("saving")}" }
@@ -136,6 +139,48 @@ test "a flight that allows a type doesn't lift that type's limits" {
   })
 }
 
+test "an aircraft ends at its `ends_at`, even with no flights" {
+  with_server(() => {
+    asha = admin()
+    schedule = uploaded_path(asha, limited(wider(), "VT-DDD", `"ends_at": "GOI"`))
+    path = claim_all(asha, schedule)
+    for shown in [asha.get(schedule), asha.get(path)] {
+      expect shown.text_at("{route_in(shown, "VT-DDD")}.aircraft.ends_at") == "GOI"
+    }
+
+    expect propose(asha, path, relay) == "wrong_end aircraft=VT-DDD airport=DEL"
+    expect propose(asha, path, swap) == "saves 390000"
+    expect outcome(upload(asha, limited(wider(), "VT-DDD", `"ends_at": "DEL"`)))
+      == "wrong_end aircraft=VT-DDD airport=GOI"
+  })
+}
+
+fn ends_by(clock: Str) -> Text { "\"ends_by\": \"2027-03-01T{clock}:00+05:30\"" }
+
+test "an aircraft lands for the last time by its `ends_by`" {
+  with_server(() => {
+    asha = admin()
+    schedule = uploaded_path(asha, limited(wider(), "VT-AAA", ends_by("17:29")))
+    path = claim_all(asha, schedule)
+    for shown in [asha.get(schedule), asha.get(path)] {
+      expect shown.text_at("{route_in(shown, "VT-AAA")}.aircraft.ends_by")
+        == "2027-03-01T17:29:00+05:30"
+    }
+
+    expect propose(asha, path, relay) == "ends_late aircraft=VT-AAA"
+    expect try_on(asha, limited(wider(), "VT-AAA", ends_by("17:30")), relay) == "saves 390000"
+    expect outcome(upload(asha, limited(wider(), "VT-AAA", ends_by("10:59"))))
+      == "ends_late aircraft=VT-AAA"
+  })
+}
+
+test "an aircraft that has ended is still maintained at a base, and still pays for a night away" {
+  with_server(() => {
+    ended = limited(limited(monday(), "VT-AAA", ends_by("11:00")), "VT-CCC", ends_by("09:20"))
+    expect upload(admin(), ended).int_at("cost") == monday_cost
+  })
+}
+
 fn repeated(code: Str, times: Int) -> Text { json.encode(List.filled(times, "{code}")) }
 
 test "a limit has to be well formed" {
@@ -152,6 +197,8 @@ test "a limit has to be well formed" {
       ("XY101", "allowed_types", "[]", 400),
       ("XY101", "allowed_types", repeated("A320", 8), 201),
       ("XY101", "allowed_types", repeated("A320", 9), 400),
+      ("VT-AAA", "ends_at", `"del"`, 400),
+      ("VT-AAA", "ends_by", `"2027-03-01T17:30:30+05:30"`, 400),
     ] {
       expect upload(asha, limited(monday(), name, "\"{field}\": {value}")).status() == status
     }

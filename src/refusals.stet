@@ -65,5 +65,13 @@ pub fn unworkable(problem: Unworkable, period: Period) -> error.Error {
       `{flight} doesn't allow the type of {aircraft}.`,
       [aircraft, ("flight", flight)],
     )
+    :breaks(:wrong_end(airport)) => refuse(
+      422,
+      "wrong_end",
+      `{aircraft} would end at {airport}, which isn't its ends_at.`,
+      [aircraft, ("airport", airport)],
+    )
+    :breaks(:ends_late) =>
+      refuse(422, "ends_late", `{aircraft} would end after its ends_by.`, [aircraft])
   }
 }

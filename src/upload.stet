@@ -16,6 +16,8 @@ pub data UploadedAircraft {
   starts_at: Airport,
   ready: Time? = none,  // If it's later than the schedule's start.
   nights_away: Nights = 0,
+  ends_at: Airport? = none,
+  ends_by: Time? = none,
   flights: List<Flight>,
 }
 
@@ -41,8 +43,26 @@ pub fn Upload.period(self) -> Period { Period { first_day: @first_day, days: @da
 
 // The aircraft that the planner described, if `model` is its type.
 spec fn Upload.described(self, given: UploadedAircraft, model: AircraftType) -> Aircraft {
-  UploadedAircraft { tail, type_name: _, starts_at, ready, nights_away, flights: _ } = given
-  Aircraft { tail, model, starts_at, ready: ready else @period().start(), nights_away }
+  UploadedAircraft {
+    tail,
+    type_name: _,
+    starts_at,
+    ready,
+    nights_away,
+    ends_at,
+    ends_by,
+    flights: _,
+  } = given
+
+  Aircraft {
+    tail,
+    model,
+    starts_at,
+    ready: ready else @period().start(),
+    nights_away,
+    ends_at,
+    ends_by,
+  }
 }
 
 spec fn Upload.is_route_of(self, given: UploadedAircraft, route: Route) -> Bool {
@@ -164,6 +184,8 @@ fn Upload.route_of(self, given: UploadedAircraft) -> Route {
     starts_at: given.starts_at,
     ready: given.ready else period.start(),
     nights_away: given.nights_away,
+    ends_at: given.ends_at,
+    ends_by: given.ends_by,
   }
 
   Route(aircraft, given.flights, period) catch problem { fail refusals.unworkable(problem, period) }
