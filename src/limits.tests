@@ -1,7 +1,9 @@
 // The limits that planners give with an upload, through the whole service.
 import json
 import server/scenarios { Reply, TestClient }
-import ./scenes { admin, monday, monday_cost, swap, uploaded_path, with_server }
+import ./samples { at }
+import ./scenes { admin, monday, monday_cost, swap, tails_in, uploaded_path, with_server }
+import ./upload { Upload, UploadedAircraft }
 
 with scenarios
 
@@ -46,7 +48,7 @@ fn outcome(reply: Reply) -> Text {
   "{reply.text_at("error")} {details.map((name, value) => "{name}={value}").join(" ")}"
 }
 
-fn upload(planner: TestClient, schedule: Str) -> Reply { planner.post("/schedules", schedule) }
+fn submit(planner: TestClient, schedule: Str) -> Reply { planner.post("/schedules", schedule) }
 
 // Returns the new claim's path.
 fn claim_all(solver: TestClient, schedule_path: Str) -> Text {
@@ -89,7 +91,7 @@ test "a type flies no flight from or to an airport that it's barred from" {
         == "saves 390000"
     }
 
-    expect outcome(upload(asha, limited(monday(), "A320", `"barred_airports": ["MAA"]`)))
+    expect outcome(submit(asha, limited(monday(), "A320", `"barred_airports": ["MAA"]`)))
       == "airport_barred aircraft=VT-CCC flight=XY301 airport=MAA"
   })
 }
@@ -97,13 +99,13 @@ test "a type flies no flight from or to an airport that it's barred from" {
 test "a type flies no flight that's longer than its range" {
   with_server(() => {
     asha = admin()
-    expect upload(asha, wider()).int_at("cost") == 3_645_000
+    expect submit(asha, wider()).int_at("cost") == 3_645_000
     [too_short, short, enough] = [149, 159, 160].map(
       minutes => limited(wider(), "A320", "\"max_flight_minutes\": {minutes}")
     ) else panic("there are three")
     expect try_on(asha, short, trade) == "out_of_range aircraft=VT-AAA flight=XY203"
     expect try_on(asha, enough, trade) == "saves 485000"
-    expect outcome(upload(asha, too_short)) == "out_of_range aircraft=VT-DDD flight=XY401"
+    expect outcome(submit(asha, too_short)) == "out_of_range aircraft=VT-DDD flight=XY401"
   })
 }
 
@@ -125,7 +127,7 @@ test "a flight is flown only by the types that it allows, and takes its list wit
       (`["A320", "B737"]`, "unknown_type type=B737"),
       (`["B737"]`, "unknown_type type=B737"),
     ] {
-      expect outcome(upload(asha, limited(monday(), "XY101", "\"allowed_types\": {allowed}")))
+      expect outcome(submit(asha, limited(monday(), "XY101", "\"allowed_types\": {allowed}")))
         == refusal
     }
   })
@@ -150,7 +152,7 @@ test "an aircraft ends at its `ends_at`, even with no flights" {
 
     expect propose(asha, path, relay) == "wrong_end aircraft=VT-DDD airport=DEL"
     expect propose(asha, path, swap) == "saves 390000"
-    expect outcome(upload(asha, limited(wider(), "VT-DDD", `"ends_at": "DEL"`)))
+    expect outcome(submit(asha, limited(wider(), "VT-DDD", `"ends_at": "DEL"`)))
       == "wrong_end aircraft=VT-DDD airport=GOI"
   })
 }
@@ -169,7 +171,7 @@ test "an aircraft lands for the last time by its `ends_by`" {
 
     expect propose(asha, path, relay) == "ends_late aircraft=VT-AAA"
     expect try_on(asha, limited(wider(), "VT-AAA", ends_by("17:30")), relay) == "saves 390000"
-    expect outcome(upload(asha, limited(wider(), "VT-AAA", ends_by("10:59"))))
+    expect outcome(submit(asha, limited(wider(), "VT-AAA", ends_by("10:59"))))
       == "ends_late aircraft=VT-AAA"
   })
 }
@@ -177,7 +179,34 @@ test "an aircraft lands for the last time by its `ends_by`" {
 test "an aircraft that has ended is still maintained at a base, and still pays for a night away" {
   with_server(() => {
     ended = limited(limited(monday(), "VT-AAA", ends_by("11:00")), "VT-CCC", ends_by("09:20"))
-    expect upload(admin(), ended).int_at("cost") == monday_cost
+    expect submit(admin(), ended).int_at("cost") == monday_cost
+  })
+}
+
+// Monday's VT-AAA, which lands at BOM at 08:00, and a spare that waits there.
+fn with_spare(ready: Int, latest: Int) -> Text {
+  given = json.decode<Upload>(monday())
+  spare = UploadedAircraft {
+    tail: "VT-EEE",
+    type_name: "A320",
+    starts_at: "BOM",
+    ready: at(ready),
+    ends_by: at(latest),
+    flights: [],
+  }
+
+  json.encode(Upload { ..given, aircraft: [given.aircraft[0], spare] })
+}
+
+test "an aircraft isn't grouped with one that only comes after its `ends_by`" {
+  with_server(() => {
+    asha = admin()
+    refused = asha.post("{uploaded_path(asha, with_spare(0, 759))}/claims", `{"size":8}`)
+    expect refused.status() == 409 and refused.text_at("error") == "nothing_to_claim"
+    expect tails_in(asha.get(claim_all(asha, uploaded_path(asha, with_spare(0, 800)))))
+      == ["VT-AAA", "VT-EEE"]
+    expect submit(asha, with_spare(800, 800)).status() == 201
+    expect outcome(submit(asha, with_spare(801, 800))) == "ends_late aircraft=VT-EEE"
   })
 }
 
@@ -200,7 +229,7 @@ test "a limit has to be well formed" {
       ("VT-AAA", "ends_at", `"del"`, 400),
       ("VT-AAA", "ends_by", `"2027-03-01T17:30:30+05:30"`, 400),
     ] {
-      expect upload(asha, limited(monday(), name, "\"{field}\": {value}")).status() == status
+      expect submit(asha, limited(monday(), name, "\"{field}\": {value}")).status() == status
     }
   })
 }

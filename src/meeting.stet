@@ -3,10 +3,17 @@ import ./connections { can_depart, never_flies_two_at_once }
 import ./route { Route }
 import ./stays { Stay, stay_before }
 
+// An aircraft is still parked after its `ends_by`, but it meets nobody then. All of its flights
+// have landed by that time, so only its last stay is cut short.
 fn stay(route: Route, index: Int) -> Stay {
   require 0 <= index <= route.flights.size
 
-  stay_before(route.aircraft, route.flights, index)
+  var parked = stay_before(route.aircraft, route.flights, index)
+  if index == route.flights.size and route.aircraft.ends_by is some(latest) {
+    parked.span.until = latest.minute
+  }
+
+  parked
 }
 
 // In these two stays, the aircraft are at one airport at the same time, and at least one of them
@@ -26,7 +33,7 @@ pub spec fn ever_meet(a: Route, b: Route) -> Bool {
   }
 }
 
-// Follows both aircraft through time, always moving on with the one that departs first.
+// Follows both aircraft through time, always moving on with the one whose stay ends first.
 pub fn meet(a: Route, b: Route) -> Bool {
   claim result == ever_meet(a, b)
 
@@ -50,6 +57,7 @@ pub fn meet(a: Route, b: Route) -> Bool {
     proof later_stays_begin_later(a, i)
     proof later_stays_begin_later(b, j)
     if here.span.until <= there.span.until { i += 1 } else { j += 1 }
+    if i > a.flights.size or j > b.flights.size { break }  // That one is past its `ends_by`.
   }
 
   false

@@ -1,5 +1,5 @@
-import ./fleet { Flight }
-import ./samples { aircraft, flight, flying, march }
+import ./fleet { Aircraft, Flight }
+import ./samples { aircraft, at, flight, flying, march }
 
 // This one is at BOM from 08:00 to 09:00, and then goes to Goa for the night.
 fn through_mumbai() -> Route {
@@ -27,4 +27,17 @@ test "routes that start together meet, and those that only end together don't" {
 
 test "a spare aircraft meets whatever departs from its airport" {
   expect meet(through_mumbai(), Route(aircraft("VT-B", "BOM"), [], march(1)))
+}
+
+test "an aircraft meets others up to the minute of its `ends_by`, and no later" {
+  (ends_by, is_met) = each((700, false), (759, false), (800, true), (2300, true))
+  flights: List<Flight> = if each(false, true) {
+    [flight("B1", "BLR", "BOM", 500, 700)]
+  } else {
+    []
+  }
+
+  given = aircraft("VT-B", flights.first()?.from else "BOM")
+  other = Route(Aircraft { ..given, ends_by: at(ends_by) }, flights, march(1))
+  expect meet(through_mumbai(), other) == is_met and meet(other, through_mumbai()) == is_met
 }
