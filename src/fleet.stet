@@ -30,6 +30,7 @@ pub data Flight {
   fare: Rupees,                     // What's lost for each passenger who can't be seated.
   turnaround_minutes: Minutes = 0,  // After this flight, if it needs longer than its aircraft does.
   allowed_types: AllowedTypes? = none,
+  pinned: Bool = false,  // To the aircraft that it was uploaded on.
 }
   where 0 < @arrives.minute - @departs.minute <= minutes_per_day,
     "must arrive after it departs, and within a day"

@@ -3,6 +3,7 @@
 import server/saved_state { Tx }
 import ./fleet { Flight }
 import ./roles { Role }
+import ./route { Route }
 import ./state { max_changes_removed, Schedule, State }
 
 pub fn check(before: State, after: State, edit tx: Tx) {
@@ -35,6 +36,13 @@ pub fn check(before: State, after: State, edit tx: Tx) {
   )
 
   tx.guard_rule("an aircraft only gets new flights, and a new version with them", is_versioned)
+
+  are_pins_kept = assignments.all_changes(before.assignments, (_, was, now) => match (was, now) {
+    (some(earlier), some(later)) => pinned_ids(later.route) == pinned_ids(earlier.route)
+    else => true
+  })
+
+  tx.guard_rule("a pinned flight keeps its aircraft", are_pins_kept)
 
   is_filed = assignments.all_changes(
     before.assignments,
@@ -114,6 +122,10 @@ fn holders(state: State, schedule: Str, tail: Str, now: Moment) -> Int {
   state.claims.all_with_key(it => it.schedule, schedule).values().count(portion => {
     now < portion.held_until and portion.aircraft.any(claimed => claimed.tail == tail)
   })
+}
+
+fn pinned_ids(route: Route) -> List<Text> {
+  route.flights.filter_map(flight => if flight.pinned { flight.id } else { none })
 }
 
 fn has_each_flight_once(state: State, schedule: Str) -> Bool {

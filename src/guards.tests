@@ -3,7 +3,6 @@
 import server/saved_state
 import ./fleet { AircraftType }
 import ./merging { Merged }
-import ./route { Route }
 import ./samples { a320, aircraft, flight, flying, march }
 import ./state { Assignment, Change, Claimed, Portion }
 
@@ -130,6 +129,22 @@ test "a flight isn't lost or altered" {
   expect broken_rule(state => save(edit state, [small([empty()])], 100_000)) == rule
   expect broken_rule(state => save(edit state, [small([Flight { ..full(), fare: 0 }])], 100_000))
     == rule
+}
+
+// Returns the first rule that's broken by a real improvement to this plan.
+fn broken_by_swap(before: State, routes: [Route]) -> Text? {
+  var after = copy before, tx = saved_state.fake_tx("ravi", today, Role.solver.rank)
+  save(edit after, routes, 100_000)
+  saved_state.run_rules(before, after, edit tx)
+  tx.broken_rule.map(broken => "{broken.text()}")
+}
+
+test "a pinned flight isn't moved, even for a saving" {
+  pinned = Flight { ..full(), pinned: true }
+  var before = State {}
+  _ = before.add_schedule("s", "Test", march(1), [small([pinned]), large([empty()])], today)
+  expect broken_by_swap(before, [small([empty()]), large([pinned])])
+    == "a pinned flight keeps its aircraft"
 }
 
 test "a change has a saving, which is recorded exactly and for good" {

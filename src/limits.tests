@@ -1,6 +1,6 @@
 // The limits that planners give with an upload, through the whole service.
 import json
-import server/scenarios { Reply, TestClient }
+import server/scenarios { Reply, TestClient, kill, start }
 import ./samples { at }
 import ./scenes { admin, monday, monday_cost, swap, tails_in, uploaded_path, with_server }
 import ./upload { Upload, UploadedAircraft }
@@ -141,6 +141,26 @@ test "a flight that allows a type doesn't lift that type's limits" {
   })
 }
 
+test "a pinned flight stays on its aircraft, through other changes and a restart" {
+  with_server(() => {
+    asha = admin()
+    schedule = uploaded_path(asha, limited(wider(), "XY203", `"pinned": true`))
+    first = claim_all(asha, schedule)
+    expect propose(asha, first, trade) == "flight_pinned flight=XY203 aircraft=VT-BBB"
+    expect asha.post("{first}/proposal", swap).body == `{"change":1,"saving":390000}`
+    kill()
+    start([])
+
+    second = claim_all(asha, schedule)
+    for shown in [asha.get(schedule), asha.get(second)] {
+      pinned = "{route_in(shown, "VT-BBB")}.flights.2"
+      expect shown.text_at("{pinned}.id") == "XY203" and shown.json_at("{pinned}.pinned") == "true"
+    }
+
+    expect propose(asha, second, trade) == "flight_pinned flight=XY203 aircraft=VT-BBB"
+  })
+}
+
 test "an aircraft ends at its `ends_at`, even with no flights" {
   with_server(() => {
     asha = admin()
@@ -226,6 +246,8 @@ test "a limit has to be well formed" {
       ("XY101", "allowed_types", "[]", 400),
       ("XY101", "allowed_types", repeated("A320", 8), 201),
       ("XY101", "allowed_types", repeated("A320", 9), 400),
+      ("XY101", "pinned", "false", 201),
+      ("XY101", "pinned", `"VT-AAA"`, 400),
       ("VT-AAA", "ends_at", `"del"`, 400),
       ("VT-AAA", "ends_by", `"2027-03-01T17:30:30+05:30"`, 400),
     ] {

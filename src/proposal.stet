@@ -114,6 +114,13 @@ spec fn keeps_every_flight(current: [Route], proposed: [List<Flight>]) -> Bool {
   }
 }
 
+// A pinned flight has never moved, so the aircraft that has it now is the one it was uploaded on.
+pub spec fn keeps_pins(route: Route, flights: [Flight]) -> Bool {
+  every flight in route.flights {
+    if flight.pinned { flights.has(flight) }
+  }
+}
+
 pub spec fn is_improvement(current: [Route], proposed: [List<Flight>]) -> Bool {
   require proposed.size == current.size
 
@@ -121,6 +128,7 @@ pub spec fn is_improvement(current: [Route], proposed: [List<Flight>]) -> Bool {
     and (every i in 0..current.size {
       is_workable(current[i].aircraft, proposed[i], current[i].period)
     })
+    and (every i in 0..current.size { keeps_pins(current[i], proposed[i]) })
     and range_list(0, current.size)
         .sum(i => true_cost(current[i].aircraft, proposed[i], current[i].period))
       < current.sum(route => cost_of(route))
@@ -152,6 +160,8 @@ pub fn judge(current: [Route], proposed: [List<Flight>]) -> Improvement {
 
   check_coverage(current, proposed)
   routes = reroute(current, proposed)
+  for index, route in current { check_pins(route, proposed[index]) }
+
   (before, after) = (total_cost(current), total_cost(routes))
   if after >= before {
     fail refuse(
@@ -163,6 +173,18 @@ pub fn judge(current: [Route], proposed: [List<Flight>]) -> Improvement {
   }
 
   Improvement { routes, saving: before - after }
+}
+
+fn check_pins(route: Route, flights: [Flight]) {
+  claim succeeds == keeps_pins(route, flights)
+
+  kept = Set.of(flights.filter(flight => flight.pinned))
+  if route.flights.first_where(flight => flight.pinned and not kept.has(flight)) is some(moved) {
+    fail refuse(422, "flight_pinned", `{flight} has to stay on {aircraft}.`, [
+      ("flight", moved.id),
+      ("aircraft", route.aircraft.tail),
+    ])
+  }
 }
 
 fn check_coverage(current: [Route], proposed: [List<Flight>]) {
