@@ -1,6 +1,7 @@
 // The rules that every change to the store has to pass. The routes refuse bad requests themselves,
 // so these are for the day that one has a bug. They look only at the rows that changed.
 import server/saved_state { Tx }
+import ./ends { End, end_of }
 import ./fleet { Flight }
 import ./roles { Role }
 import ./route { Route }
@@ -104,7 +105,7 @@ pub fn check(before: State, after: State, edit tx: Tx) {
 
   tx.guard_rule("a new schedule costs what its routes do", is_priced)
 
-  for _, shift in shifts(before, after) {
+  for id, shift in shifts(before, after) {
     tx.guard_rule(
       "every flight keeps exactly one aircraft",
       shift.flights.all((_, gain) => gain == 0),
@@ -113,6 +114,8 @@ pub fn check(before: State, after: State, edit tx: Tx) {
       "a plan changes only to get cheaper",
       shift.routes_changed == 0 or shift.saving > 0,
     )
+    are_ends_kept = schedules.get(id)?.keep_ends != true or shift.ends.all((_, gain) => gain == 0)
+    tx.guard_rule("a schedule with keep_ends keeps its ends", are_ends_kept)
     is_accounted_for = shift.saving == shift.fall_in_cost and shift.saving == shift.recorded_saving
     tx.guard_rule("the recorded savings are the real ones", is_accounted_for)
   }
@@ -151,6 +154,7 @@ fn plan_cost(state: State, schedule: Str) -> Int {
 data Shift {
   routes_changed: Int = 0,
   flights: Map<Flight, Int> = Map(),  // How many more aircraft each has than before.
+  ends: Map<End, Int> = Map(),        // The same.
   saving: Int = 0,                    // By the routes' prices.
   fall_in_cost: Int = 0,              // By the schedule's row.
   recorded_saving: Int = 0,           // By the history.
@@ -166,6 +170,9 @@ fn shifts(before: State, after: State) -> Map<Text, Shift> {
       shift.saving += earlier.route.cost().total() - later.route.cost().total()
       for flight in earlier.route.flights { shift.flights.get_or_insert(flight, 0) -= 1 }
       for flight in later.route.flights { shift.flights.get_or_insert(flight, 0) += 1 }
+
+      shift.ends.get_or_insert(end_of(earlier.route), 0) -= 1
+      shift.ends.get_or_insert(end_of(later.route), 0) += 1
     }
 
     true

@@ -62,9 +62,10 @@ test "only a planner removes a schedule" {
 
 test "a schedule stays as it was uploaded" {
   expect broken_rule(state => {
-    _ = state.schedules.update("s", schedule => match each(0..3) {
+    _ = state.schedules.update("s", schedule => match each(0..4) {
       0 => schedule.uploaded_cost += 1
       1 => schedule.period = march(2)
+      2 => schedule.keep_ends = true
       else => schedule.name = "Another"
     })
   }) == "only a schedule's cost changes"
@@ -145,6 +146,20 @@ test "a pinned flight isn't moved, even for a saving" {
   _ = before.add_schedule("s", "Test", march(1), [small([pinned]), large([empty()])], today)
   expect broken_by_swap(before, [small([empty()]), large([pinned])])
     == "a pinned flight keeps its aircraft"
+}
+
+test "two types trade places only without `keep_ends`" {
+  (to_goa, keep_ends) = (Flight { ..empty(), to: "GOI" }, each(false, true))
+  a321 = AircraftType { ..a320(), name: "A321", seats: 230 }
+  var before = State {}
+  routes: List<Route> = [small([full()]), flying("VT-L", [to_goa], a321)]
+  _ = before.add_schedule("s", "Test", march(1), routes, today, keep_ends)
+  broken = broken_by_swap(before, [small([to_goa]), flying("VT-L", [full()], a321)])
+  if keep_ends {
+    expect broken == "a schedule with keep_ends keeps its ends"
+  } else {
+    expect broken is none
+  }
 }
 
 test "a change has a saving, which is recorded exactly and for good" {

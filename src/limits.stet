@@ -14,7 +14,7 @@ spec fn may_fly(model: AircraftType, flight: Flight) -> Bool {
     }
 }
 
-spec fn last_airport(aircraft: Aircraft, flights: [Flight]) -> Airport {
+pub spec fn last_airport(aircraft: Aircraft, flights: [Flight]) -> Airport {
   if flights.is_empty() { aircraft.starts_at } else { flights[flights.size - 1].to }
 }
 

@@ -1,6 +1,6 @@
 // The limits that planners give with an upload, through the whole service.
 import json
-import server/scenarios { Reply, TestClient, kill, start }
+import server/scenarios { Reply, TestClient, kill, move_clock, start }
 import ./samples { at }
 import ./scenes { admin, monday, monday_cost, swap, tails_in, uploaded_path, with_server }
 import ./upload { Upload, UploadedAircraft }
@@ -227,6 +227,55 @@ test "an aircraft isn't grouped with one that only comes after its `ends_by`" {
       == ["VT-AAA", "VT-EEE"]
     expect submit(asha, with_spare(800, 800)).status() == 201
     expect outcome(submit(asha, with_spare(801, 800))) == "ends_late aircraft=VT-EEE"
+  })
+}
+
+fn keeping_ends(schedule: Str) -> Text {
+  schedule.replace(`"days": 1`, `"days": 1, "keep_ends": true`)
+}
+
+test "with `keep_ends`, only aircraft of one type trade places" {
+  with_server(() => {
+    asha = admin()
+    schedule = uploaded_path(asha, keeping_ends(wider()))
+    path = claim_all(asha, schedule)
+    for shown in [asha.get(schedule), asha.get(path)] {
+      expect shown.json_at("keep_ends") == "true"
+    }
+
+    expect propose(asha, path, trade) is "ends_unbalanced type=A320 airport=DEL"
+      | "ends_unbalanced type=A321 airport=BLR"
+    expect propose(asha, path, relay) == "saves 390000"
+    expect try_on(asha, wider(), trade) == "saves 485000"
+  })
+}
+
+test "a broken limit is reported ahead of `no_saving`, and after a 409" {
+  with_server(() => {
+    asha = admin()
+
+    // The trade would leave 50 of XY203's passengers behind, which at this fare makes it a loss.
+    dearer = wider().replace(`"demand": 150, "fare": 7000`, `"demand": 230, "fare": 20000`)
+    expect try_on(asha, dearer, trade).starts_with("no_saving")
+    for (given, code) in [
+      (limited(dearer, "A320", `"barred_airports": ["BLR"]`), "airport_barred"),
+      (limited(dearer, "A320", `"max_flight_minutes": 159`), "out_of_range"),
+      (limited(dearer, "XY203", `"allowed_types": ["A321"]`), "type_not_allowed"),
+      (limited(dearer, "XY203", `"pinned": true`), "flight_pinned"),
+      (limited(dearer, "VT-AAA", `"ends_at": "DEL"`), "wrong_end"),
+      (limited(dearer, "VT-AAA", ends_by("14:39")), "ends_late"),
+      (keeping_ends(dearer), "ends_unbalanced"),
+    ] {
+      schedule = uploaded_path(asha, given)
+      late = claim_all(asha, schedule)
+      expect propose(asha, late, trade).starts_with(code)
+
+      move_clock(31m)
+      newer = claim_all(asha, schedule)
+      expect asha.post("{late}/proposal", trade).text_at("error") == "aircraft_held"
+      expect propose(asha, newer, swap) == "saves 390000"
+      expect asha.post("{late}/proposal", trade).text_at("error") == "aircraft_changed"
+    }
   })
 }
 

@@ -86,7 +86,7 @@ pub fn merge(edit state: State, portion: Portion, given: Proposal, now: Moment) 
         and are_current(old state, portion, routes)
         and repeats_no_flight(old state.assignments)
         and given.describes(routes, meant)
-        and is_improvement(routes, meant) {
+        and is_improvement(routes, meant, (old state).keeps_ends(portion.schedule)) {
       succeeds
     }
   }
@@ -101,7 +101,7 @@ pub fn merge(edit state: State, portion: Portion, given: Proposal, now: Moment) 
   }
 
   refuse_if_held(state, portion, now)
-  improvement = judge(current, given.flights_for(current))
+  improvement = judge(current, given.flights_for(current), state.keeps_ends(portion.schedule))
   replace_routes(edit state, portion, current, improvement.routes)
   prove every tail: Text, id: Text {
     if (old state).is_filed_by_tail() and is_claimed(portion, (portion.schedule, tail)) {

@@ -35,7 +35,7 @@ fn add_schedule(planner: Planner, request: Request, given: Upload) -> Response {
   routes = request.compute(() => given.routes())
   database.write(request, planner, (state, tx) => {
     id = tx.new_id()
-    cost = state.add_schedule(id, given.name, given.period(), routes, tx.now)
+    cost = state.add_schedule(id, given.name, given.period(), routes, tx.now, given.keep_ends)
     Created(Uploaded { id, cost }).respond()
   })
 }
@@ -45,6 +45,7 @@ data Plan is Json {
   name: Text,
   first_day: time.Date,
   days: Int,
+  keep_ends: Bool,
   uploaded_at: Moment,
   uploaded_cost: Int,
   cost: Int,
@@ -61,6 +62,7 @@ fn show_plan(_: Planner, request: Request, id: Str) -> Plan {
       name: schedule.name,
       first_day: schedule.period.first_day,
       days: schedule.period.days,
+      keep_ends: schedule.keep_ends,
       uploaded_at: schedule.uploaded_at,
       uploaded_cost: schedule.uploaded_cost,
       cost: views.total_cost(routes),

@@ -1,6 +1,7 @@
 // Checks and prices a proposal, against the routes that it would replace.
 import json { Json }
 import ./costs { true_cost }
+import ./ends { End, ends_as, times_ended }
 import ./fleet { Flight, FlightId, Tail }
 import ./refusals { refuse }
 import ./route { cost_of, is_workable, Route, times_flown, total_cost }
@@ -121,7 +122,16 @@ pub spec fn keeps_pins(route: Route, flights: [Flight]) -> Bool {
   }
 }
 
-pub spec fn is_improvement(current: [Route], proposed: [List<Flight>]) -> Bool {
+spec fn keeps_ends(current: [Route], proposed: [List<Flight>]) -> Bool {
+  require proposed.size == current.size
+
+  every end: End {
+    range_list(0, current.size).sum(i => Int(ends_as(current[i].aircraft, proposed[i], end)))
+      == times_ended(current, end)
+  }
+}
+
+pub spec fn is_improvement(current: [Route], proposed: [List<Flight>], keep_ends: Bool) -> Bool {
   require proposed.size == current.size
 
   keeps_every_flight(current, proposed)
@@ -129,6 +139,7 @@ pub spec fn is_improvement(current: [Route], proposed: [List<Flight>]) -> Bool {
       is_workable(current[i].aircraft, proposed[i], current[i].period)
     })
     and (every i in 0..current.size { keeps_pins(current[i], proposed[i]) })
+    and (if keep_ends { keeps_ends(current, proposed) })
     and range_list(0, current.size)
         .sum(i => true_cost(current[i].aircraft, proposed[i], current[i].period))
       < current.sum(route => cost_of(route))
@@ -137,11 +148,11 @@ pub spec fn is_improvement(current: [Route], proposed: [List<Flight>]) -> Bool {
 // `routes` are in the same order as the ones that they replace.
 pub data Improvement { routes: List<Route>, saving: Int }
 
-pub fn judge(current: [Route], proposed: [List<Flight>]) -> Improvement {
+pub fn judge(current: [Route], proposed: [List<Flight>], keep_ends: Bool) -> Improvement {
   require proposed.size == current.size
 
   // Every real improvement is accepted, and nothing else is.
-  claim succeeds == is_improvement(current, proposed)
+  claim succeeds == is_improvement(current, proposed, keep_ends)
   claim if succeeds {
     are_rerouted(current, proposed, result.routes) and result.routes.size == current.size
   }
@@ -161,6 +172,14 @@ pub fn judge(current: [Route], proposed: [List<Flight>]) -> Improvement {
   check_coverage(current, proposed)
   routes = reroute(current, proposed)
   for index, route in current { check_pins(route, proposed[index]) }
+
+  // No merge has changed the whole plan's ends, so it keeps the upload's if these keep theirs.
+  if keep_ends and ends.first_short(current, routes) is some(short) {
+    fail refuse(422, "ends_unbalanced", `Too few aircraft of type {type} would end at {airport}.`, [
+      ("type", short.type_name),
+      ("airport", short.airport),
+    ])
+  }
 
   (before, after) = (total_cost(current), total_cost(routes))
   if after >= before {

@@ -19,7 +19,11 @@ fn current() -> List<Route> {
 
 fn outcome(routes: Str) -> Text {
   proposal = json.decode<Proposal>("\{\"routes\":{routes}}")
-  improvement = judge(current(), proposal.flights_for(current())) catch error.Error(e) {
+  improvement = judge(
+    current(),
+    proposal.flights_for(current()),
+    keep_ends: false,
+  ) catch error.Error(e) {
     return e.client_code()
   }
 

@@ -52,6 +52,7 @@ data ClaimView is Json {
   held_until: Moment,
   first_day: time.Date,
   days: Int,
+  keep_ends: Bool,
   cost: Int,
   routes: List<RouteView>,
 }
@@ -66,6 +67,11 @@ fn view_claim(state: State, id: Str, portion: Portion) -> ClaimView {
     }
   }
 
+  // The routes have all of the other limits.
+  claim if succeeds {
+    state.schedules.row(portion.schedule)?.keep_ends == result.keep_ends
+  }
+
   current = claiming.unchanged_routes(state, portion)
   routes = current.map(route => views.of_route(route))
   ClaimView {
@@ -74,6 +80,7 @@ fn view_claim(state: State, id: Str, portion: Portion) -> ClaimView {
     held_until: portion.held_until,
     first_day: current[0].period.first_day,
     days: current[0].period.days,
+    keep_ends: state.keeps_ends(portion.schedule),
     cost: views.total_cost(routes),
     routes,
   }

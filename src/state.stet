@@ -17,6 +17,7 @@ pub data Schedule {
   uploaded_at: Moment,
   uploaded_cost: Int,
   cost: Int,
+  keep_ends: Bool = false,  // As many aircraft of each type end at each airport as in the upload.
 }
 
 // One aircraft's part of a plan. `version` goes up by one whenever its flights change.
@@ -111,6 +112,12 @@ pub spec fn State.assigns(self, schedule: Str, tail: Str, flight: Str) -> Bool {
   @assignments.row((schedule, tail)) is some(row) and row.route.flies(flight)
 }
 
+pub fn State.keeps_ends(self, id: Str) -> Bool {
+  claim @schedules.row(id) is some(schedule) and result == schedule.keep_ends
+
+  @schedules.get(id)?.keep_ends else panic("a claim is removed along with its schedule")
+}
+
 // Returns the plan's cost.
 pub fn State.add_schedule(
   edit self,
@@ -119,6 +126,7 @@ pub fn State.add_schedule(
   period: Period,
   routes: [Route],
   now: Moment,
+  keep_ends: Bool = false,
 ) -> Int {
   proved require has_distinct_ids(routes)
   proved require has_no_overdue_start(routes)
@@ -126,7 +134,7 @@ pub fn State.add_schedule(
   claim result == routes.sum(route => cost_of(route))
   claim (old @schedules).row(id) is none and @schedules.differs_only_at(old @schedules, id)
   claim @schedules.row(id)
-    == Schedule { name, period, uploaded_at: now, uploaded_cost: result, cost: result }
+    == Schedule { name, period, uploaded_at: now, uploaded_cost: result, cost: result, keep_ends }
 
   // Each route is stored under its own tail, and nothing else is stored or replaced.
   claim every route in routes {
@@ -156,6 +164,7 @@ pub fn State.add_schedule(
     uploaded_at: now,
     uploaded_cost,
     cost: uploaded_cost,
+    keep_ends,
   })
 
   for index, route in routes {

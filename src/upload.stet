@@ -35,6 +35,7 @@ pub data Upload {
   days: Days,
   types: Types,
   aircraft: Fleet,
+  keep_ends: Bool = false,
 }
 
 pub Upload is Json

@@ -1,0 +1,35 @@
+// How many aircraft of each type end at each airport, which `keep_ends` holds as it was uploaded.
+import ./fleet { Aircraft, Flight }
+import ./limits { last_airport }
+import ./route { Route }
+import ./stays { stay_before }
+
+pub data End { type_name: Text, airport: Text }
+
+pub spec fn ends_as(aircraft: Aircraft, flights: [Flight], end: End) -> Bool {
+  aircraft.model.name == end.type_name and last_airport(aircraft, flights) == end.airport
+}
+
+pub spec fn times_ended(routes: [Route], end: End) -> Int {
+  routes.sum(route => Int(ends_as(route.aircraft, route.flights, end)))
+}
+
+pub fn end_of(route: Route) -> End {
+  claim every end: End {
+    (end == result) == ends_as(route.aircraft, route.flights, end)
+  }
+
+  last_stay = stay_before(route.aircraft, route.flights, route.flights.size)
+  End { type_name: route.aircraft.model.name, airport: last_stay.airport }
+}
+
+// Returns an end that fewer aircraft have than before. Both lists have as many aircraft, so if none
+// is short, none is over.
+pub fn first_short(before: [Route], after: [Route]) -> End? {
+  require after.size == before.size
+  claim (result is none) == every end: End { times_ended(after, end) == times_ended(before, end) }
+  claim if result is some(end) { times_ended(after, end) < times_ended(before, end) }
+
+  (wanted, given) = (before.map(end_of), after.map(end_of))
+  wanted.first_where(end => given.count(each => each == end) < wanted.count(each => each == end))
+}
