@@ -27,9 +27,9 @@ pub data Flight {
   departs: Time,
   arrives: Time,
   demand: Seats,
-  fare: Rupees,                     // What's lost for each passenger who can't be seated.
+  fare: Rupees,  // What's lost for each passenger who can't be seated.
   turnaround_minutes: Minutes = 0,  // After this flight, if it needs longer than its aircraft does.
-  allowed_types: AllowedTypes? = none,
+  allowed_types: Frozen<AllowedTypes>? = none,  // Frozen, since flights are copied often.
   pinned: Bool = false,  // To the aircraft that it was uploaded on.
 }
   where 0 < @arrives.minute - @departs.minute <= minutes_per_day,

@@ -38,13 +38,6 @@ pub fn check(before: State, after: State, edit tx: Tx) {
 
   tx.guard_rule("an aircraft only gets new flights, and a new version with them", is_versioned)
 
-  are_pins_kept = assignments.all_changes(before.assignments, (_, was, now) => match (was, now) {
-    (some(earlier), some(later)) => pinned_ids(later.route) == pinned_ids(earlier.route)
-    else => true
-  })
-
-  tx.guard_rule("a pinned flight keeps its aircraft", are_pins_kept)
-
   is_filed = assignments.all_changes(
     before.assignments,
     ((id, tail), was, now) => match (was, now) {
@@ -114,6 +107,7 @@ pub fn check(before: State, after: State, edit tx: Tx) {
       "a plan changes only to get cheaper",
       shift.routes_changed == 0 or shift.saving > 0,
     )
+    tx.guard_rule("a pinned flight keeps its aircraft", not shift.moves_a_pin)
     are_ends_kept = schedules.get(id)?.keep_ends != true or shift.ends.all((_, gain) => gain == 0)
     tx.guard_rule("a schedule with keep_ends keeps its ends", are_ends_kept)
     is_accounted_for = shift.saving == shift.fall_in_cost and shift.saving == shift.recorded_saving
@@ -155,9 +149,10 @@ data Shift {
   routes_changed: Int = 0,
   flights: Map<Flight, Int> = Map(),  // How many more aircraft each has than before.
   ends: Map<End, Int> = Map(),        // The same.
-  saving: Int = 0,                    // By the routes' prices.
-  fall_in_cost: Int = 0,              // By the schedule's row.
-  recorded_saving: Int = 0,           // By the history.
+  moves_a_pin: Bool = false,
+  saving: Int = 0,           // By the routes' prices.
+  fall_in_cost: Int = 0,     // By the schedule's row.
+  recorded_saving: Int = 0,  // By the history.
 }
 
 // `all_changes` only serves to visit the rows here.
@@ -173,6 +168,7 @@ fn shifts(before: State, after: State) -> Map<Text, Shift> {
 
       shift.ends.get_or_insert(end_of(earlier.route), 0) -= 1
       shift.ends.get_or_insert(end_of(later.route), 0) += 1
+      if pinned_ids(later.route) != pinned_ids(earlier.route) { shift.moves_a_pin = true }
     }
 
     true

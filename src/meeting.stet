@@ -37,9 +37,10 @@ pub spec fn ever_meet(a: Route, b: Route) -> Bool {
 pub fn meet(a: Route, b: Route) -> Bool {
   claim result == ever_meet(a, b)
 
-  var i = 0, j = 0
+  var i = 0, j = 0, here = stay(a, 0), there = stay(b, 0)
   while i < a.flights.size or j < b.flights.size {
     invariant 0 <= i <= a.flights.size and 0 <= j <= b.flights.size
+    invariant here == stay(a, i) and there == stay(b, j)
 
     // No stay that has been passed is part of any meeting.
     invariant every x in 0..=a.flights.size {
@@ -48,7 +49,6 @@ pub fn meet(a: Route, b: Route) -> Bool {
       }
     }
 
-    (here, there) = (stay(a, i), stay(b, j))
     if here.span.minutes_shared(there.span) >= 0 and here.airport == there.airport {
       prove meet_in(a, i, b, j)
       return true
@@ -56,8 +56,17 @@ pub fn meet(a: Route, b: Route) -> Bool {
 
     proof later_stays_begin_later(a, i)
     proof later_stays_begin_later(b, j)
-    if here.span.until <= there.span.until { i += 1 } else { j += 1 }
-    if i > a.flights.size or j > b.flights.size { break }  // That one is past its `ends_by`.
+
+    // If the stay that ends first is a last one, that aircraft is past its `ends_by`.
+    if here.span.until <= there.span.until {
+      if i == a.flights.size { break }
+      i += 1
+      here = stay(a, i)
+    } else {
+      if j == b.flights.size { break }
+      j += 1
+      there = stay(b, j)
+    }
   }
 
   false

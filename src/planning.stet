@@ -15,8 +15,9 @@ import ./upload { Upload }
 import ./views { RouteView }
 
 pub fn add_routes(edit router: http.Router<Text>) {
-  // The largest schedule takes about 10 MB, and more if it's indented.
-  router.with(http.Options { max_body: 32 << 20, cpu: 5s }, group => {
+  // The largest schedule takes 36 MB with every limit and the longest ids, and 63 MB if it's
+  // indented.
+  router.with(http.Options { max_body: 96 << 20, cpu: 5s }, group => {
     group.write("POST /schedules", add_schedule)
     group.read("GET /schedules/:id", show_plan)
   })

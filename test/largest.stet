@@ -1,5 +1,6 @@
 // Runs the largest schedule through the built server, with several solvers at once, and then kills
-// it. The program's path is in PROGRAM, and its address in URL.
+// it: first with no limits, and then with limits on every type, aircraft and flight. The program's
+// path is in PROGRAM, and its address in URL.
 import exec
 import json { Json }
 import settings
@@ -9,12 +10,13 @@ import web
 
 const aircraft_count = 1_000
 const flights_each = 50
+const pinned_each = 2  // If the schedule has limits.
 const solver_count = 4
 const claims_each = 25
 
 data Session is Json { token: Text }
 data Uploaded is Json { id: Text, cost: Int }
-data Flight is Json { id: Text }
+data Flight is Json { id: Text, pinned: Bool }
 data Model is Json { seats: Int }
 data Aircraft { tail: Text, model: Model }
 Aircraft is Json { model as "type" }
@@ -42,22 +44,39 @@ fn start() -> exec.Child {
   server
 }
 
-fn type_json(name: Str, seats: Int) -> Text {
-  """
-    \{"name":"{name}","seats":{seats},"turnaround_minutes":30,"cost_per_departure":50000,
-    "cost_per_minute":3000,"cost_per_night_away":20000,"maintenance_bases":["DEL"],
-    "maintenance_minutes":300,"max_nights_away":1}
-    """
+fn longest(code: Str) -> Text { code.pad_start(32, 'X') }
+
+// Type 0 is the small one, and type 1 the large one. No aircraft has the others.
+fn type_name(number: Int) -> Text { longest("T{number}") }
+
+fn type_json(number: Int, has_limits: Bool) -> Text {
+  var model = json.object()
+    .put("name", type_name(number))
+    .put("seats", if number == 0 { 180 } else { 230 })
+    .put("turnaround_minutes", 30)
+    .put("cost_per_departure", 50_000)
+    .put("cost_per_minute", 3_000)
+    .put("cost_per_night_away", 20_000)
+    .put("maintenance_bases", ["DEL"])
+    .put("maintenance_minutes", 300)
+    .put("max_nights_away", 1)
+  if has_limits {
+    barred = List.filled_by(100, index => longest("SHORT{index}"))
+    model = model.put("barred_airports", barred).put("max_flight_minutes", 120)
+  }
+
+  model.finish()
 }
 
 // Each aircraft flies out of Delhi one day, and back the next. The small ones have full flights.
-fn aircraft_json(number: Int, flight_count: Int) -> Text {
+fn aircraft_json(number: Int, flight_count: Int, has_limits: Bool) -> Text {
   first_morning = time.parse("2027-03-01T07:00:00+05:30") else panic("that's a time")
   is_small = number % 2 == 0
   outstation = "OUT{number % 80}"
+  allowed = List.filled_by(8, type_name)
   flights = List.filled_by(flight_count, day => {
     departs = first_morning + 24h * day + 1m * (number % 600)
-    json.object()
+    var flight = json.object()
       .put("id", "F{number}-{day}-".pad_end(32, 'X'))
       .put("from", if day % 2 == 0 { "DEL" } else { outstation })
       .put("to", if day % 2 == 0 { outstation } else { "DEL" })
@@ -65,18 +84,40 @@ fn aircraft_json(number: Int, flight_count: Int) -> Text {
       .put("arrives", departs + 2h)
       .put("demand", if is_small { 200 } else { 100 })
       .put("fare", 5_000)
-      .finish()
+    if has_limits {
+      flight = flight.put("allowed_types", allowed).put("pinned", day >= flights_each - pinned_each)
+    }
+
+    flight.finish()
   })
 
-  model = if is_small { "SMALL" } else { "LARGE" }
-  "\{\"tail\":\"VT-{number}\",\"type\":\"{model}\",\"starts_at\":\"DEL\",\"flights\":[{flights.join(",")}]}"
+  var aircraft = json.object()
+    .put("tail", "VT-{number}")
+    .put("type", type_name(number % 2))
+    .put("starts_at", "DEL")
+    .raw_list("flights", flights)
+  if has_limits {
+    aircraft = aircraft.put("ends_at", "DEL").put("ends_by", first_morning + 24h * flights_each)
+  }
+
+  aircraft.finish()
 }
 
-fn schedule_json(fleet: [Text]) -> Text {
-  """
-    \{"name":"Largest","first_day":"2027-03-01","days":62,
-    "types":[{type_json("SMALL", 180)},{type_json("LARGE", 230)}],"aircraft":[{fleet.join(",")}]}
+// With limits, it also has as many types as it may, and is indented.
+fn schedule_json(fleet: [Text], has_limits: Bool) -> Text {
+  types =
+    List.filled_by(if has_limits { 1_000 } else { 2 }, number => type_json(number, has_limits))
+  schedule = """
+    \{"name":"Largest","first_day":"2027-03-01","days":62,"keep_ends":{has_limits},"types":[{types.join(",")}],"aircraft":[{fleet.join(",")}]}
     """
+  if has_limits { json.pretty(schedule) } else { schedule }
+}
+
+// The other's flights, and then its own pinned ones, which come last.
+fn swapped(own: Route, other: Route) -> List<Text> {
+  (
+    other.flights.filter(flight => not flight.pinned) + own.flights.filter(flight => flight.pinned)
+  ).map(flight => flight.id)
 }
 
 // Swaps each small aircraft that still has its own flights with a large one that has too. Returns
@@ -98,8 +139,8 @@ fn solve(api: web.Client, schedule: Str) -> Int {
 
     var routes = Map<Text, List<Text>>()
     for i in 0..pairs {
-      routes[small[i].aircraft.tail] = large[i].flights.map(flight => flight.id)
-      routes[large[i].aircraft.tail] = small[i].flights.map(flight => flight.id)
+      routes[small[i].aircraft.tail] = swapped(small[i], large[i])
+      routes[large[i].aircraft.tail] = swapped(large[i], small[i])
     }
 
     _ = api.post_json<Change>("/claims/{given.id}/proposal", json.encode(Proposal { routes }))
@@ -138,32 +179,23 @@ fn hoard_and_free(planner: web.Client, ravi: web.Client, schedule: Str) {
   if not left.is_empty() { panic("an ended claim is still listed") }
 }
 
-fn main() {
-  url = settings.url("URL") else panic("URL isn't set")
-  var api = web.Client { site: web.site(url) }, server = start()
-  session = api.post_json<Session>("/login", `{"name":"asha","password":"a long password"}`)
-  api.auth = web.bearer_from_secret(copy session.token, url)
-
-  var fleet = List.filled_by(aircraft_count, number => aircraft_json(number, flights_each))
-  uploaded = api.post_json<Uploaded>("/schedules", schedule_json(fleet))
+// Uploads the schedule, improves it, kills the server, and checks what was saved.
+fn exercise(edit server: exec.Child, api: web.Client, ravi: web.Client, has_limits: Bool) {
+  var fleet =
+    List.filled_by(aircraft_count, number => aircraft_json(number, flights_each, has_limits))
+  uploaded = api.post_json<Uploaded>("/schedules", schedule_json(fleet, has_limits))
   swaps = tasks.map_index(solver_count, _ => solve(api, uploaded.id)).sum()
   if swaps == 0 { panic("nothing was improved") }
-
-  joined = api.post_json<Session>("/join", `{"name":"ravi","password":"a long password"}`)
-  _ = api.request("/members/ravi/role", web.Request {
-    method: "PUT",
-    body: :json(`{"role":"solver"}`),
-  })
-
-  ravi = web.Client { site: web.site(url), auth: web.bearer_from_secret(copy joined.token, url) }
   hoard_and_free(api, ravi, uploaded.id)
 
   _ = exec.stop(server, :kill, 0s)
   server = start()
 
-  // Each swap seats 20 more people on each of a route's flights.
-  saved = swaps * flights_each * 20 * 5_000
-  plan = api.get_json<Routes>("/schedules/{uploaded.id}")
+  // Each swap seats 20 more people on each of a route's flights that isn't pinned.
+  moved_each = if has_limits { flights_each - pinned_each } else { flights_each }
+  saved = swaps * moved_each * 20 * 5_000
+  shown = api.request("/schedules/{uploaded.id}", web.Request { max_body: 64 << 20 })
+  plan = json.decode<Routes>(shown.body)
   if plan.cost != uploaded.cost - saved { panic("the plan's cost is wrong") }
   if recorded_savings(api, uploaded.id) != saved { panic("the savings don't add up") }
   ids = plan.routes.flat_map(route => route.flights.map(flight => flight.id))
@@ -171,8 +203,8 @@ fn main() {
     panic("a flight was lost or repeated")
   }
 
-  fleet[0] = aircraft_json(0, flights_each + 1)
-  too_large = schedule_json(fleet)
+  fleet[0] = aircraft_json(0, flights_each + 1, has_limits)
+  too_large = schedule_json(fleet, has_limits)
   :response(refusal) = api.send("/schedules", web.Request {
     method: "POST",
     body: :json(too_large),
@@ -181,5 +213,22 @@ fn main() {
   if not refusal.body.contains("too_many_flights") { panic("one flight too many got in") }
 
   _ = api.request("/schedules/{uploaded.id}", web.Request { method: "DELETE" })
+}
+
+fn main() {
+  url = settings.url("URL") else panic("URL isn't set")
+  var api = web.Client { site: web.site(url) }, server = start()
+  session = api.post_json<Session>("/login", `{"name":"asha","password":"a long password"}`)
+  api.auth = web.bearer_from_secret(copy session.token, url)
+
+  joined = api.post_json<Session>("/join", `{"name":"ravi","password":"a long password"}`)
+  _ = api.request("/members/ravi/role", web.Request {
+    method: "PUT",
+    body: :json(`{"role":"solver"}`),
+  })
+
+  ravi = web.Client { site: web.site(url), auth: web.bearer_from_secret(copy joined.token, url) }
+  for has_limits in [false, true] { exercise(edit server, api, ravi, has_limits) }
+
   if exec.stop(server, :term, 10s) is not :exited(0) { panic("the server didn't stop cleanly") }
 }
