@@ -9,11 +9,21 @@ import ./scenes {
 
 with scenarios
 
+// Monday, with every kind of limit. The swap keeps them all.
+fn with_limits() -> Text {
+  monday()
+    .replace(`"days": 1`, `"days": 1, "keep_ends": true`)
+    .replace(`"seats": 180`, `"seats": 180, "barred_airports": ["KUU"], "max_flight_minutes": 140`)
+    .replace(`"id": "XY101"`, `"id": "XY101", "allowed_types": ["A320", "A321"]`)
+    .replace(`"id": "XY203"`, `"id": "XY203", "pinned": true`)
+    .replace(`"VT-CCC"`, `"VT-CCC", "ends_at": "CCU", "ends_by": "2027-03-01T10:00:00+05:30"`)
+}
+
 // Each solver is a customer, with one claim that's open and one proposal that was accepted.
 fn set_up_solver(name: Str) -> Customer {
   (planner, solver) = (admin(), appoint(name, "solver"))
   (spare, newcomer) = (log_in(name), sign_up("{name}new"))
-  (first, second) = (uploaded_path(planner, monday()), uploaded_path(planner, monday()))
+  (first, second) = (uploaded_path(planner, monday()), uploaded_path(planner, with_limits()))
   expect solver.post("{first}/claims", `{"size":2,"hold_minutes":60}`).status() == 201
   expect solver.post("{claimed_path(solver, second)}/proposal", swap).status() == 201
   Customer {

@@ -2,9 +2,11 @@
 import json
 import random { Rng }
 import server/scenarios { Reply, TestClient, kill, move_clock, start }
-import ./model { model_is_linked, model_meet, model_total, random_schedule, rearrange }
+import ./model {
+  add_limits, model_breaches, model_is_linked, model_meet, model_total, random_schedule, rearrange,
+}
 import ./scenes { appoint, tails_in, uploaded_path, with_server }
-import ./upload { UploadedAircraft }
+import ./upload { Upload, UploadedAircraft }
 
 with scenarios
 
@@ -31,6 +33,7 @@ data Entry {
 
 data World {
   schedule: Text,
+  uploaded: Upload,
   planner: TestClient,
   solvers: List<TestClient>,
   plan: List<UploadedAircraft>,
@@ -92,7 +95,11 @@ fn World.expected_errors(self, ticket: Ticket, proposed: [UploadedAircraft]) -> 
   (wanted, given) = (ids_of(ticket.aircraft).size, ids_of(proposed).size)
   if given < wanted { return ["flight_dropped"] }
   if given > wanted { return ["flight_repeated"] }
-  cost = model_total(proposed) else return ["wrong_airport", "too_soon", "maintenance_overdue"]
+  merged = @plan.map(own => proposed.first_where(each => each.tail == own.tail) else own)
+  breaches = model_breaches(@uploaded, merged)
+  cost = model_total(proposed)
+    else return breaches + ["wrong_airport", "too_soon", "maintenance_overdue"]
+  if not breaches.is_empty() { return breaches }
   if model_total(ticket.aircraft) is some(now) and cost < now { [] } else { ["no_saving"] }
 }
 
@@ -239,12 +246,15 @@ fn World.take_step(edit self, edit rng: Rng) {
 }
 
 // Plays random steps against the service and the model. Returns what the requests came to.
-fn play(seed: Int, steps: Int) -> Set<Text> {
+fn play(seed: Int, steps: Int, has_limits: Bool = false) -> Set<Text> {
   var rng = random.new(seed), outcomes = Set<Text>()
   with_server(() => {
-    (planner, given) = (appoint("priya", "planner"), random_schedule(edit rng))
+    var given = random_schedule(edit rng)
+    if has_limits { add_limits(edit given, edit rng) }
+    planner = appoint("priya", "planner")
     var world = World {
       schedule: uploaded_path(planner, json.encode(given)),
+      uploaded: given,
       planner,
       solvers: names.map(name => appoint(name, "solver")),
       plan: given.aircraft,
@@ -279,4 +289,22 @@ test "long runs agree with the model, and meet every outcome" {
     "accepted", "aircraft_changed", "aircraft_held", "ended", "flight_dropped", "flight_repeated",
     "maintenance_overdue", "no_saving", "nothing_to_claim", "released", "too_soon", "wrong_airport",
   ]
+}
+
+test "the service agrees with the model about limits" (seed: Int) {
+  set_time_limit(5m)
+  _ = play(seed, 60, has_limits: true)
+}
+
+test "long runs with limits agree with the model, and break every limit" {
+  set_time_limit(5m)
+  var outcomes = Set<Text>()
+  for seed in 1..=8 { outcomes.add_all(play(seed, 200, has_limits: true)) }
+
+  for wanted in [
+    "accepted", "airport_barred", "ends_late", "ends_unbalanced", "flight_pinned", "no_saving",
+    "out_of_range", "type_not_allowed", "wrong_end",
+  ] {
+    expect outcomes.has(wanted)
+  }
 }

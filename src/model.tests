@@ -71,9 +71,63 @@ pub fn model_total(fleet: [UploadedAircraft]) -> Int? {
   total
 }
 
-// Where the aircraft stands, or none if it's in the air or isn't ready yet.
+// Where and when the aircraft ends.
+fn ending(aircraft: UploadedAircraft) -> (Text, Int) {
+  var place = "{aircraft.starts_at}", minute = ready_at(aircraft)
+  for flight in aircraft.flights {
+    place = "{flight.to}"
+    minute = clock(flight.arrives)
+  }
+
+  (place, minute)
+}
+
+fn endings(fleet: [UploadedAircraft]) -> List<Text> {
+  fleet.map(aircraft => "{aircraft.type_name} {ending(aircraft).0}").sorted()
+}
+
+// The code of each limit that the plan breaks. The service only looks at a claim's aircraft as they
+// are now, but this compares the whole plan with the upload.
+pub fn model_breaches(uploaded: Upload, plan: [UploadedAircraft]) -> List<Text> {
+  var codes = List<Text>()
+  for index, aircraft in plan {
+    model =
+      uploaded.types.first_where(each => each.name == aircraft.type_name) else panic("a known type")
+    for flight in aircraft.flights {
+      if model.barred_airports is some(barred)
+          and (barred.has(flight.from) or barred.has(flight.to)) {
+        codes.push("airport_barred")
+      }
+
+      if clock(flight.arrives) - clock(flight.departs) > (model.max_flight_minutes else 1440) {
+        codes.push("out_of_range")
+      }
+
+      if flight.allowed_types is some(allowed) and not allowed.has(aircraft.type_name) {
+        codes.push("type_not_allowed")
+      }
+
+      if flight.pinned and not uploaded.aircraft[index].flights.has(flight) {
+        codes.push("flight_pinned")
+      }
+    }
+
+    (place, minute) = ending(aircraft)
+    if aircraft.ends_at is some(wanted) and place != wanted { codes.push("wrong_end") }
+    if aircraft.ends_by is some(latest) and minute > clock(latest) { codes.push("ends_late") }
+  }
+
+  if uploaded.keep_ends and endings(plan) != endings(uploaded.aircraft) {
+    codes.push("ends_unbalanced")
+  }
+
+  codes
+}
+
+// Where the aircraft stands, or none if it's in the air, isn't ready yet or is past its `ends_by`.
 fn airport_at(aircraft: UploadedAircraft, minute: Int) -> Str? {
   if minute < ready_at(aircraft) { return none }
+  if aircraft.ends_by is some(deadline) and minute > clock(deadline) { return none }
   latest = aircraft.flights.last_where(flight => clock(flight.departs) < minute)
     else return aircraft.starts_at
   if minute < clock(latest.arrives) { none } else { latest.to }
@@ -147,6 +201,37 @@ pub fn random_schedule(edit rng: Rng) -> Upload {
   }
 
   Upload { name: "Random", first_day: march(days).first_day, days, types: types(), aircraft }
+}
+
+// Adds limits that the schedule keeps, often only just.
+pub fn add_limits(edit given: Upload, edit rng: Rng) {
+  given.keep_ends = rng.chance(0.5)
+  for edit aircraft in given.aircraft {
+    for index in 0..aircraft.flights.size {
+      edit flight = aircraft.flights[index]
+      flight.pinned = rng.chance(0.04)
+      if rng.chance(0.1) {
+        flight.allowed_types = Frozen.of([aircraft.type_name, types()[rng.below(2)].name])
+      }
+
+      // An A320's flights are made short, and an A321 makes a few stops where A320s never go.
+      if aircraft.type_name == "A320" {
+        flight.arrives = Time { minute: min(flight.arrives.minute, flight.departs.minute + 120) }
+      } else if index > 0 and flight.from == "DEL" and rng.chance(0.2) {
+        flight.from = "GOI"
+        aircraft.flights[index - 1].to = "GOI"
+      }
+    }
+
+    (place, minute) = ending(aircraft)
+    if rng.chance(0.2) { aircraft.ends_at = place }
+    if rng.chance(0.3) {
+      aircraft.ends_by = Time { minute: at(0).minute + minute + 30 * rng.below(3) }
+    }
+  }
+
+  if rng.chance(0.5) { given.types[0].barred_airports = ["GOI"] }
+  if rng.chance(0.5) { given.types[0].max_flight_minutes = 120 }
 }
 
 // Has two of the aircraft trade the rest of their routes, usually from the same airport. Now and
