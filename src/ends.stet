@@ -30,6 +30,35 @@ pub fn first_short(before: [Route], after: [Route]) -> End? {
   claim (result is none) == every end: End { times_ended(after, end) == times_ended(before, end) }
   claim if result is some(end) { times_ended(after, end) < times_ended(before, end) }
 
-  (wanted, given) = (before.map(end_of), after.map(end_of))
-  wanted.first_where(end => given.count(each => each == end) < wanted.count(each => each == end))
+  (wanted, given) = (ends_of(before), ends_of(after))
+  for end in wanted {
+    if given.count(each => each == end) < wanted.count(each => each == end) { return end }
+  }
+
+  proof none_is_over(wanted, given)
+  none
+}
+
+fn ends_of(routes: [Route]) -> List<End> {
+  claim result.size == routes.size
+  claim every end: End { result.count_of(end) == times_ended(routes, end) }
+
+  var ends = List<End>()
+  for index, route in routes {
+    invariant every end: End { ends.count_of(end) == times_ended(routes[..index], end) }
+
+    ends.push(end_of(route))
+  }
+
+  ends
+}
+
+proof fn none_is_over(wanted: [End], given: [End]) {
+  require given.size == wanted.size
+  require every end: End { given.count_of(end) >= wanted.count_of(end) }
+  claim every end: End { given.count_of(end) == wanted.count_of(end) }
+
+  last = wanted.last() else return
+  at = given.find(last) else return
+  none_is_over(wanted[..wanted.size - 1], given[..at] + given[at + 1..])
 }

@@ -1,9 +1,11 @@
 // The rules in NOTES.md, as statements about one change to the store. `State.rules` has them proved
 // for every route, including any that's added later. They never run. guards.stet has those that do.
 import ./claiming { holds, is_free, is_unchanged }
-import ./coverage
+import ./coverage { Plans }
+import ./ends { End, ends_as }
 import ./fleet { Flight }
 import ./merging { is_claimed }
+import ./proposal { keeps_pins }
 import ./route { cost_of }
 import ./state { Schedule, State }
 
@@ -85,6 +87,33 @@ pub spec fn flights_are_kept(before: State, after: State) -> Bool {
     if before.schedules.row(id) is not none and after.schedules.row(id) is not none {
       coverage.is_flown(after.assignments, id, flight)
         == coverage.is_flown(before.assignments, id, flight)
+    }
+  }
+}
+
+// A pinned flight never leaves its aircraft.
+pub spec fn pins_are_kept(before: State, after: State) -> Bool {
+  every key: (Text, Text) {
+    if before.assignments.row(key) is some(earlier) and after.assignments.row(key) is some(later) {
+      keeps_pins(earlier.route, later.route.flights)
+    }
+  }
+}
+
+// As many stored aircraft have each end as before.
+pub spec fn ends_are_alike(before: Plans, after: Plans) -> Bool {
+  every end: End {
+    after.sum_change(before, row => Int(ends_as(row.route.aircraft, row.route.flights, end))) == 0
+  }
+}
+
+// If a schedule with `keep_ends` is rerouted, no other schedule is, and the ends stay as they were.
+pub spec fn ends_are_kept(before: State, after: State) -> Bool {
+  every key: (Text, Text) {
+    if is_rerouted(before, after, key) and before.schedules.row(key.0)?.keep_ends == true {
+      ends_are_alike(before.assignments, after.assignments) and every other: (Text, Text) {
+        other.0 == key.0 or after.assignments.row(other) == before.assignments.row(other)
+      }
     }
   }
 }

@@ -1,8 +1,10 @@
 // Merges an improvement into a schedule's plan, and records it.
 import ./claiming { are_current, held_tails, is_free, is_unchanged, unchanged_routes }
 import ./coverage { is_covered_alike, repeats_no_flight }
+import ./ends { End, ends_as, times_ended }
 import ./fleet { Flight, Tail }
-import ./proposal { has_unambiguous_ids, is_improvement, judge, Proposal }
+import ./invariants { ends_are_alike }
+import ./proposal { has_unambiguous_ids, is_improvement, judge, keeps_pins, Proposal }
 import ./refusals { refuse }
 import ./route { cost_of, Route, times_flown }
 import ./state { Assignment, Change, Move, Portion, Schedule, State }
@@ -58,7 +60,12 @@ pub fn merge(edit state: State, portion: Portion, given: Proposal, now: Moment) 
         and later.route.aircraft == earlier.route.aircraft
         and later.route.period == earlier.route.period
         and is_versioned(earlier, later)
+        and keeps_pins(earlier.route, later.route.flights)
     }
+  }
+
+  claim if succeeds and (old state.schedules).row(portion.schedule)?.keep_ends == true {
+    ends_are_alike(old state.assignments, state.assignments)
   }
 
   // Each move really happened,
@@ -86,7 +93,11 @@ pub fn merge(edit state: State, portion: Portion, given: Proposal, now: Moment) 
         and are_current(old state, portion, routes)
         and repeats_no_flight(old state.assignments)
         and given.describes(routes, meant)
-        and is_improvement(routes, meant, (old state).keeps_ends(portion.schedule)) {
+        and is_improvement(
+          routes,
+          meant,
+          (old state.schedules).row(portion.schedule)?.keep_ends == true,
+        ) {
       succeeds
     }
   }
@@ -169,6 +180,13 @@ fn replace_routes(edit state: State, portion: Portion, current: [Route], better:
   claim every flight: Flight {
     state.assignments.sum_change(old state.assignments, row => row.route.flights.count_of(flight))
       == times_flown(better, flight) - times_flown(current, flight)
+  }
+
+  claim every end: End {
+    state.assignments.sum_change(
+      old state.assignments,
+      row => Int(ends_as(row.route.aircraft, row.route.flights, end)),
+    ) == times_ended(better, end) - times_ended(current, end)
   }
 
   claim state.assignments.sum_change(old state.assignments, row => cost_of(row.route))

@@ -163,6 +163,10 @@ pub fn judge(current: [Route], proposed: [List<Flight>], keep_ends: Bool) -> Imp
     }
   }
 
+  claim if succeeds and keep_ends {
+    every end: End { times_ended(result.routes, end) == times_ended(current, end) }
+  }
+
   claim if succeeds {
     result.saving > 0
       and result.saving
@@ -173,13 +177,11 @@ pub fn judge(current: [Route], proposed: [List<Flight>], keep_ends: Bool) -> Imp
   routes = reroute(current, proposed)
   for index, route in current { check_pins(route, proposed[index]) }
 
-  // No merge has changed the whole plan's ends, so it keeps the upload's if these keep theirs.
-  if keep_ends and ends.first_short(current, routes) is some(short) {
-    fail refuse(422, "ends_unbalanced", `Too few aircraft of type {type} would end at {airport}.`, [
-      ("type", short.type_name),
-      ("airport", short.airport),
-    ])
-  }
+  if keep_ends { check_ends(current, proposed, routes) }
+
+  prove range_list(0, current.size)
+      .sum(i => true_cost(current[i].aircraft, proposed[i], current[i].period))
+    == routes.sum(route => cost_of(route))
 
   (before, after) = (total_cost(current), total_cost(routes))
   if after >= before {
@@ -202,6 +204,28 @@ fn check_pins(route: Route, flights: [Flight]) {
     fail refuse(422, "flight_pinned", `{flight} has to stay on {aircraft}.`, [
       ("flight", moved.id),
       ("aircraft", route.aircraft.tail),
+    ])
+  }
+}
+
+// No merge has changed the whole plan's ends, so it keeps the upload's if these routes keep theirs.
+fn check_ends(current: [Route], proposed: [List<Flight>], routes: [Route]) {
+  require proposed.size == current.size and routes.size == current.size
+  proved require are_rerouted(current, proposed, routes)
+  claim succeeds == keeps_ends(current, proposed)
+  claim if succeeds {
+    every end: End { times_ended(routes, end) == times_ended(current, end) }
+  }
+
+  prove every end: End {
+    range_list(0, current.size).sum(i => Int(ends_as(current[i].aircraft, proposed[i], end)))
+      == times_ended(routes, end)
+  }
+
+  if ends.first_short(current, routes) is some(short) {
+    fail refuse(422, "ends_unbalanced", `Too few aircraft of type {type} would end at {airport}.`, [
+      ("type", short.type_name),
+      ("airport", short.airport),
     ])
   }
 }

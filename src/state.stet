@@ -250,6 +250,10 @@ pub State is saved_state.Stored {
       proved require invariants.versions_follow_routes(before, after)
       proved require invariants.claims_start_fresh(before, after, tx.user_id, tx.now)
       proved require invariants.changes_need_a_claim(before, after, tx.user_id, tx.now)
+
+      // Rule 11. Route's own claims cover the other limits.
+      proved require invariants.pins_are_kept(before, after)
+      proved require invariants.ends_are_kept(before, after)
     }
 
     guards.check(before, after, edit tx)
