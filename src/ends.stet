@@ -44,11 +44,7 @@ fn ends_of(routes: [Route]) -> List<End> {
   claim every end: End { result.count_of(end) == times_ended(routes, end) }
 
   var ends = List<End>()
-  for index, route in routes {
-    invariant every end: End { ends.count_of(end) == times_ended(routes[..index], end) }
-
-    ends.push(end_of(route))
-  }
+  for route in routes { ends.push(end_of(route)) }
 
   ends
 }

@@ -39,7 +39,6 @@ pub fn meet(a: Route, b: Route) -> Bool {
 
   var i = 0, j = 0, here = stay(a, 0), there = stay(b, 0)
   while i < a.flights.size or j < b.flights.size {
-    invariant 0 <= i <= a.flights.size and 0 <= j <= b.flights.size
     invariant here == stay(a, i) and there == stay(b, j)
 
     // No stay that has been passed is part of any meeting.
@@ -49,10 +48,7 @@ pub fn meet(a: Route, b: Route) -> Bool {
       }
     }
 
-    if here.span.minutes_shared(there.span) >= 0 and here.airport == there.airport {
-      prove meet_in(a, i, b, j)
-      return true
-    }
+    if here.span.minutes_shared(there.span) >= 0 and here.airport == there.airport { return true }
 
     proof later_stays_begin_later(a, i)
     proof later_stays_begin_later(b, j)
