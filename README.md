@@ -63,7 +63,7 @@ A refusal has an `error` code and a `message`. The ones below have `details` too
 | Status | Refusing | Codes |
 |-|-|-|
 | 422 | an upload | `repeated`, `unknown_type`, `outside_period`, `too_many_flights`, `already_overdue` |
-| 422 | an upload or a proposal | `wrong_airport`, `too_soon`, `maintenance_overdue` |
+| 422 | an upload or a proposal | `wrong_airport`, `too_soon`, `maintenance_overdue`, and those under [Limits](#limits) |
 | 422 | a proposal | `unclaimed_aircraft`, `unclaimed_flight`, `flight_dropped`, `flight_repeated`, `no_saving` |
 | 409 | a proposal | `aircraft_changed`, `aircraft_held` |
 | 409 | a claim | `nothing_to_claim`, `too_many_claims` |
@@ -75,13 +75,16 @@ A refusal has an `error` code and a `message`. The ones below have `details` too
   its aircraft.
 - **Set `ready` to the end of any maintenance that runs into the first morning.** The night before
   `first_day` is taken as over, so a solver could otherwise give that aircraft a flight at 00:30.
+- **Give limits with the upload.** Without them, a solver may send any type to any airport, and
+  leave an aircraft anywhere at the end.
 - **If solvers get `nothing_to_claim`,** see who holds the aircraft with
   `GET /schedules/:id/claims`, and free them with `DELETE /claims/:id`. That solver may claim again.
   To stop them, make them a newcomer, which also ends all of their claims.
 
 ## A schedule
 [examples/monday.json](examples/monday.json) is a whole one. It may have up to 62 days, 1,000
-aircraft and 50,000 flights. Money is in whole rupees. Times are in whole minutes, with an offset.
+aircraft and 50,000 flights, in up to 96 MiB. Money is in whole rupees. Times are in whole minutes,
+with an offset.
 
 - **Turnaround.** After a flight, an aircraft stays on the ground for its type's
   `turnaround_minutes`, or the flight's own if that's given and is longer. Its first flight leaves
@@ -94,6 +97,29 @@ aircraft and 50,000 flights. Money is in whole rupees. Times are in whole minute
   arrival, and its `fare` for each passenger by which `demand` exceeds `seats`. Each night away
   costs `cost_per_night_away`.
 
+### Limits
+Each is optional. All that are given apply together, and none changes a price. An upload or a
+proposal that breaks one gets 422.
+
+| On | Field | Meaning | Refusal, with its details |
+|-|-|-|-|
+| a type | `barred_airports` | Up to 100 airports. It flies no flight from or to one | `airport_barred`: `aircraft`, `flight`, `airport` |
+| a type | `max_flight_minutes` | 1 to 1,440. It flies no longer flight | `out_of_range`: `aircraft`, `flight` |
+| a flight | `allowed_types` | 1 to 8 of the schedule's types. No other flies it | `type_not_allowed`: `aircraft`, `flight` |
+| a flight | `pinned` | If true, it stays on the aircraft that it was uploaded on | `flight_pinned`: `flight`, and the `aircraft` that must keep it |
+| an aircraft | `ends_at` | The airport where it must end | `wrong_end`: `aircraft`, and the `airport` where it would end |
+| an aircraft | `ends_by` | The latest time at which it may end | `ends_late`: `aircraft` |
+| the schedule | `keep_ends` | If true, as many aircraft of each type end at each airport as in the upload | `ends_unbalanced`: a `type` and an `airport` that would be left short |
+
+An aircraft ends where and when its last flight lands, with no turnaround. With no flights, it ends
+at `starts_at`, when it's `ready`. It then stays parked, and its nights still count for maintenance
+and cost.
+
+The plan and each claim show a limit on the type, flight or aircraft that has it, with `keep_ends`
+at the top. One that wasn't given is left out, except that the two flags show as false. A solver
+needs nothing beyond its claim: a pinned flight stays where the claim shows it, and with `keep_ends`
+the claim's own aircraft have to end with as many of each type at each airport as they do now.
+
 ## What's proved
 The proofs take the store's word that it returns the rows that were put in it. They don't show that
 a request finishes: it could still panic, or run out of time or memory.
@@ -101,10 +127,14 @@ a request finishes: it could still panic, or run out of time or memory.
 **Of every write,** by any route, including one that's added later (src/invariants.stet):
 - Every stored route can be flown: its aircraft is at the right airport with time to turn around,
   and is never overdue for maintenance.
+- Every stored route keeps its `barred_airports`, `max_flight_minutes`, `allowed_types`, `ends_at`
+  and `ends_by`. No pinned flight leaves its aircraft. In a schedule with `keep_ends`, no change
+  alters how many aircraft of a type end at an airport.
 - Every flight has exactly one aircraft. A schedule starts with each flight id once, and never
   gains, loses, repeats or alters a flight. Its aircraft keep everything but their flights.
 - A schedule's cost starts as the price of its routes. They change only if that price falls, and the
-  cost falls by just as much. Nothing else about the schedule changes, `uploaded_cost` included.
+  cost falls by just as much. Nothing else about the schedule changes, not even `uploaded_cost`
+  or `keep_ends`.
 - Each fall adds one row to the history, with that saving and the new cost. No other row is added,
   edited or removed while the schedule exists.
 - A new claim gets no aircraft that another holds, and records each one's current version. A version
@@ -119,16 +149,19 @@ starts overdue, or what a removed schedule left behind.
 
 **Of the functions that the routes call:**
 - An upload that has been read is accepted if, and only if, it has at most 50,000 flights, repeats
-  no flight id, tail or type, and each aircraft has a listed type, doesn't start overdue and can fly
-  its flights, which depart on the schedule's days. Where those days begin and end is only tested.
-- Each aircraft is stored with its uploaded type, `starts_at`, `ready`, `nights_away` and flights.
-- A route's price is what the list above says.
+  no flight id, tail or type, names only listed types, and each aircraft doesn't start overdue and
+  can fly its flights within its limits, and they depart on the schedule's days. Where those days
+  begin and end is only tested.
+- Each aircraft is stored with its uploaded type, `starts_at`, `ready`, `nights_away`, flights and
+  limits. That the upload's `keep_ends` is the one that's stored is only tested.
+- A route's price is what the list above says, whatever its limits.
 - A hold lasts until `held_until`, and no longer. That this is `hold_minutes` away is only tested.
 - A group has from 2 to `size` free aircraft, linked by stored routes that meet, and one is found
-  whenever two free aircraft meet. When a stay at an airport begins and ends is only tested, and so
-  is that a group is as large as it can be.
-- A claim is opened unless its solver has 50 already. It shows the stored routes and their prices,
-  and only while they have the versions that it recorded.
+  whenever two free aircraft meet. When a stay at an airport begins and ends, as at `ends_by`, is
+  only tested, and so is that a group is as large as it can be.
+- A claim is opened unless its solver has 50 already. It shows the stored routes with their
+  limits and prices, and only while they have the versions that it recorded. It also shows the
+  schedule's `keep_ends`.
 - A page of a schedule's claims has only stored claims of that schedule. That the pages miss none,
   go oldest first and give each solver's name is only tested.
 - An open claim is released if, and only if, the caller is its solver, a planner or an admin. That
@@ -137,7 +170,8 @@ starts overdue, or what a removed schedule left behind.
 - A merge gives each claimed aircraft the flights that the solver listed for it, in that order, or
   leaves it its own if it isn't mentioned. It changes no other aircraft, and nothing if it refuses.
 - A merge refuses no proposal that has exactly the claim's flights on the claim's aircraft, can be
-  flown and is strictly cheaper, if those aircraft are unchanged and no other claim holds one.
+  flown, keeps the limits that the claim shows and is strictly cheaper, if those aircraft are
+  unchanged and no other claim holds one.
 - Each move that's recorded really happened, and no aircraft gains a flight without one. That no
   move is listed twice is only tested.
 
@@ -146,10 +180,10 @@ As the server runs, the store refuses a change by anyone but a planner that adds
 schedule, or ends someone else's claim. Those two aren't proved.
 
 It also checks most of what's proved of every write (src/guards.stet). It refuses a change that
-drops, repeats or alters a flight, misprices a new schedule, edits more of one than its cost,
-changes a route without a new version, changes a held aircraft, gives one aircraft to two claims,
-changes a plan without making it cheaper, records a saving or a cost that isn't the real one,
-rewrites the history, or removes more than 25 of its rows at once.
+drops, repeats or alters a flight, moves a pinned one, breaks `keep_ends`, misprices a new schedule,
+edits more of one than its cost, changes a route without a new version, changes a held aircraft,
+gives one aircraft to two claims, changes a plan without making it cheaper, records a saving or a
+cost that isn't the real one, rewrites the history, or removes more than 25 of its rows at once.
 
 ## What's only tested
 - Who may use each route, and that only its solver can read a claim by `GET /claims/:id`.
@@ -158,9 +192,12 @@ rewrites the history, or removes more than 25 of its rows at once.
 - That past success steers the choice of groups.
 - Reading a request, passing it to the functions above, and writing the reply. Random runs of the
   whole service, with three solvers and a planner, are compared with a plain model of the rules:
-  its groups, holds, list of claims, refusals, plan and history.
+  its groups, holds, list of claims, limits, refusals, plan and history.
+- Which code and details a broken limit gets, and its place among the other refusals.
 - That crashes, disk faults, retries and races leave a merge whole or absent.
 - That an ended claim stays ended, even after a crash or a disk fault, and that if it's ended just
   as its proposal arrives, only one of the two succeeds.
-- The largest schedule, on the built program, with four solvers at once.
+- The largest schedule, on the built program, with four solvers at once, both with no limits and
+  with limits on everything.
+- That a schedule and a claim saved before there were limits still work (test/upgrade.stet).
 - Removing a history of ten million moves (slow/long_history.stet, which is run by hand).
