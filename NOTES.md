@@ -1,7 +1,9 @@
 # Notes
 
 ## Open questions
-None.
+- A solver may renew a lapsed hold, but by then another claim may hold some of its aircraft. Rules 6
+  and 14 forbid sharing them or taking them back, so that renewal gets 409 `aircraft_held`, as a
+  late proposal does. Is that the refusal you want?
 
 ## Rules that must always hold
 1. Every flight has exactly one aircraft. None is dropped, flown twice or altered.
@@ -19,6 +21,9 @@ None.
 11. No plan ever breaks a limit that its upload gave, however many changes are merged.
 12. Limits change no price, and never refuse an improvement that keeps them.
 13. A solver can tell from its claim alone whether a proposal keeps the limits.
+14. Renewing a hold changes no plan, no history and no other claim.
+15. A hold lasts until the `held_until` that its solver and the planners are shown, and no longer,
+    unless its claim is ended first.
 
 ## Other rules
 - The service serves one airline. Every planner sees every schedule, and every solver may claim in
@@ -50,16 +55,22 @@ None.
 - An accepted proposal ends its claim. A refused one changes nothing, and leaves the claim open.
 - A claim stays open after its hold lapses, until it's used or released. A late proposal still
   counts, unless its aircraft have changed or another claim holds them.
-- A solver may have 50 claims open, each holding up to 8 aircraft for up to eight hours, and may
-  then claim them again. Making a solver a newcomer again releases theirs.
+- A lapsed hold can be renewed on the same terms, and the solver's own later claim counts as
+  another. Once that claim lapses or is released, the renewal can be tried again.
+- A renewal is first refused as `GET /claims/:id` would be, then for a malformed body, and then with
+  `aircraft_held`.
+- A retried renewal gets its first reply, with that `held_until`, even if a later one has moved it.
+- A solver may have 50 claims open, each holding up to 8 aircraft for up to eight hours at a time,
+  and may renew them without end. Making a solver a newcomer again releases theirs.
 - A planner or an admin may end anyone's claim, lapsed or not, just as if its solver had released
-  it. That solver isn't told, and may claim again. Only its solver may read it or propose on it.
-- A lapsed claim whose aircraft have changed can't be used, but it's open, and listed, until it's
-  released.
+  it. That solver isn't told, and may claim again. Only its solver may read it, renew it or propose
+  on it.
+- A lapsed claim whose aircraft have changed can't be used or renewed, but it's open, and listed,
+  until it's released.
 - Once someone's role is lowered, a retry of an earlier write gets 409 `already_done`, and not its
   first reply.
 - If the clock goes back and revives a hold on aircraft that were claimed again, neither claim can
-  be used until one is released or lapses.
+  be used or renewed until one is released or lapses.
 - A schedule can't be edited. To change its flights, prices or limits, upload another.
 - A removed schedule is gone at once. If its history is long, that's cleared from the store in the
   background, even across a restart.
