@@ -25,7 +25,7 @@ pub spec fn is_free(state: State, schedule: Str, tail: Str, now: Moment) -> Bool
   every id: Text { not holds(state, id, schedule, tail, now) }
 }
 
-pub fn held_tails(state: State, schedule: Str, now: Moment) -> Set<Text> {
+fn held_tails(state: State, schedule: Str, now: Moment) -> Set<Text> {
   claim every tail: Text { result.has(tail) == not is_free(state, schedule, tail, now) }
 
   portions = state.claims.all_with_key(it => it.schedule, schedule).values()
@@ -241,4 +241,19 @@ pub fn unchanged_routes(state: State, portion: Portion) -> List<Route> {
   }
 
   routes
+}
+
+pub fn refuse_if_held(state: State, portion: Portion, now: Moment) {
+  claim succeeds
+    == every claimed in portion.aircraft { is_free(state, portion.schedule, claimed.tail, now) }
+
+  held = held_tails(state, portion.schedule, now)
+  if portion.aircraft.first_where(claimed => held.has(claimed.tail)) is some(taken) {
+    fail refuse(
+      409,
+      "aircraft_held",
+      `This claim's time ran out, and another claim now holds {aircraft}.`,
+      [("aircraft", taken.tail)],
+    )
+  }
 }

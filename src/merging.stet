@@ -1,5 +1,5 @@
 // Merges an improvement into a schedule's plan, and records it.
-import ./claiming { are_current, held_tails, is_free, is_unchanged, unchanged_routes }
+import ./claiming { are_current, is_free, is_unchanged, refuse_if_held, unchanged_routes }
 import ./coverage { is_covered_alike, repeats_no_flight }
 import ./ends { End, ends_as, times_ended }
 import ./fleet { Flight, Tail }
@@ -148,21 +148,6 @@ spec fn is_versioned(earlier: Assignment, later: Assignment) -> Bool {
 
 pub spec fn is_claimed(portion: Portion, key: (Text, Text)) -> Bool {
   any index in 0..portion.aircraft.size { portion.key(index) == key }
-}
-
-fn refuse_if_held(state: State, portion: Portion, now: Moment) {
-  claim succeeds
-    == every claimed in portion.aircraft { is_free(state, portion.schedule, claimed.tail, now) }
-
-  held = held_tails(state, portion.schedule, now)
-  if portion.aircraft.first_where(claimed => held.has(claimed.tail)) is some(taken) {
-    fail refuse(
-      409,
-      "aircraft_held",
-      `This claim's time ran out, and another claim now holds {aircraft}.`,
-      [("aircraft", taken.tail)],
-    )
-  }
 }
 
 // An aircraft that keeps its flights keeps its version, so other claims on it stay good.

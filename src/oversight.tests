@@ -2,8 +2,8 @@
 import json
 import server/scenarios { Reply, TestClient, anonymous, kill, start, wait }
 import ./scenes {
-  admin, appoint, claimed_path, give_role, hub, monday, monday_cost, sign_up, swap, tails_in,
-  uploaded_path, with_server,
+  admin, appoint, claim_pair, claimed_path, give_role, holders_in, hub, monday, monday_cost,
+  path_of, paths_in, sign_up, swap, tails_in, uploaded_path, with_server,
 }
 
 with scenarios
@@ -11,29 +11,6 @@ with scenarios
 // Priya is a planner, and Ravi and Meera are solvers.
 fn appoint_team() -> (TestClient, TestClient, TestClient) {
   (appoint("priya", "planner"), appoint("ravi", "solver"), appoint("meera", "solver"))
-}
-
-fn claim_pair(solver: TestClient, schedule: Str, minutes: Int = 30) -> Reply {
-  solver.post(
-    "{schedule}/claims",
-    json.object().put("size", 2).put("hold_minutes", minutes).finish(),
-  )
-}
-
-fn path_of(given: Reply) -> Text { "/claims/{given.text_at("id")}" }
-
-fn paths_in(page: Reply) -> List<Text> {
-  List.filled_by(page.int_at("claims.size"), index => "/claims/{page.text_at("claims.{index}.id")}")
-}
-
-// Each listed claim's solver, and whether it's holding.
-fn holders_in(page: Reply) -> List<(Text, Bool)> {
-  List.filled_by(page.int_at("claims.size"), index => {
-    (
-      page.text_at("claims.{index}.solver"),
-      json.decode<Bool>(page.json_at("claims.{index}.holding")),
-    )
-  })
 }
 
 const no_claims = `{"claims":[]}`

@@ -72,6 +72,29 @@ pub fn claimed_path(solver: TestClient, schedule: Str) -> Text {
   "/claims/{solver.post("{schedule}/claims", `{}`).text_at("id")}"
 }
 
+pub fn claim_pair(solver: TestClient, schedule: Str, minutes: Int = 30) -> Reply {
+  solver.post(
+    "{schedule}/claims",
+    json.object().put("size", 2).put("hold_minutes", minutes).finish(),
+  )
+}
+
+pub fn path_of(given: Reply) -> Text { "/claims/{given.text_at("id")}" }
+
+pub fn paths_in(page: Reply) -> List<Text> {
+  List.filled_by(page.int_at("claims.size"), index => "/claims/{page.text_at("claims.{index}.id")}")
+}
+
+// Each listed claim's solver, and whether it's holding.
+pub fn holders_in(page: Reply) -> List<(Text, Bool)> {
+  List.filled_by(page.int_at("claims.size"), index => {
+    (
+      page.text_at("claims.{index}.solver"),
+      json.decode<Bool>(page.json_at("claims.{index}.holding")),
+    )
+  })
+}
+
 // This gives Monday's full Mumbai flights to the A321. VT-AAA then costs 640,000, and VT-BBB
 // 1,605,000.
 pub const swap = `{"routes":{"VT-AAA":["XY201","XY202"],"VT-BBB":["XY101","XY102","XY203"]}}`
