@@ -4,7 +4,8 @@ import server/request_search
 import server/scenarios { Reply, TestClient, anonymous }
 import server/two_worlds
 import ./scenes {
-  admin, appoint, claimed_path, log_in, monday, sign_up, swap, uploaded_path, with_server,
+  admin, appoint, claimed_path, log_in, monday, path_of, renew, sign_up, swap, uploaded_path,
+  with_server,
 }
 
 with scenarios
@@ -24,7 +25,8 @@ fn set_up_solver(name: Str) -> Customer {
   (planner, solver) = (admin(), appoint(name, "solver"))
   (spare, newcomer) = (log_in(name), sign_up("{name}new"))
   (first, second) = (uploaded_path(planner, monday()), uploaded_path(planner, with_limits()))
-  expect solver.post("{first}/claims", `{"size":2,"hold_minutes":60}`).status() == 201
+  held = solver.post("{first}/claims", `{"size":2,"hold_minutes":60}`)
+  expect held.status() == 201 and renew(solver, path_of(held), 60).status() == 200
   expect solver.post("{claimed_path(solver, second)}/proposal", swap).status() == 201
   Customer {
     people: [solver],

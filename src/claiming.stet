@@ -181,6 +181,17 @@ pub fn own_claim(state: State, solver: Str, id: Str) -> Portion {
   portion
 }
 
+// Sets a new end to the claim's hold, unless another claim holds one of its aircraft by now.
+pub fn renew(edit state: State, id: Str, held_until: Moment, now: Moment) {
+  portion = error.found(state.claims.get(id))
+
+  // The claim is set aside, so any hold that's left on its aircraft is another's. A refusal doesn't
+  // lose it, since the store saves nothing of a change that fails.
+  state.claims.remove(id)
+  refuse_if_held(state, portion, now)
+  state.claims.insert(id, Portion { ..portion, held_until })
+}
+
 // A planner may release anyone's claim, and a solver only their own.
 pub fn release(edit state: State, id: Str, caller: Str, role: Role) {
   claim succeeds

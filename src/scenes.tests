@@ -79,6 +79,10 @@ pub fn claim_pair(solver: TestClient, schedule: Str, minutes: Int = 30) -> Reply
   )
 }
 
+pub fn renew(solver: TestClient, path: Str, minutes: Int) -> Reply {
+  solver.put("{path}/hold", json.object().put("hold_minutes", minutes).finish())
+}
+
 pub fn path_of(given: Reply) -> Text { "/claims/{given.text_at("id")}" }
 
 pub fn paths_in(page: Reply) -> List<Text> {

@@ -20,6 +20,7 @@ pub fn add_routes(edit router: http.Router<Text>) {
   router.write("POST /schedules/:id/claims", claim_aircraft)
   router.read("GET /claims", list_claims)
   router.read("GET /claims/:id", show_claim)
+  router.write("PUT /claims/:id/hold", renew_hold)
   router.write("DELETE /claims/:id", release_claim)
 
   // There's room for all of the largest schedule's flights, with the longest ids.
@@ -43,8 +44,10 @@ fn list_schedules(_: Solver, request: Request, wanted: paging.Wanted) -> Schedul
   })
 }
 
+const default_hold_minutes = 30
+
 type HoldMinutes = Int where 1 <= it <= 8 * 60
-data NewClaim is Json { size: GroupSize = 4, hold_minutes: HoldMinutes = 30 }
+data NewClaim is Json { size: GroupSize = 4, hold_minutes: HoldMinutes = default_hold_minutes }
 
 data ClaimView is Json {
   id: Text,
@@ -122,6 +125,18 @@ fn show_claim(solver: Solver, request: Request, id: Str) -> ClaimView {
     request,
     state => view_claim(state, id, claiming.own_claim(state, solver.caller.id, id)),
   )
+}
+
+data NewHold is Json { hold_minutes: HoldMinutes = default_hold_minutes }
+
+fn renew_hold(solver: Solver, request: Request, id: Str, wanted: http.Later<NewHold>) -> Response {
+  database.write(request, solver.caller, (state, tx) => {
+    // Whatever would refuse `show_claim` comes first, even ahead of a malformed body.
+    shown = view_claim(state, id, claiming.own_claim(state, tx.user_id, id))
+    held_until = tx.now + 1m * wanted.read().hold_minutes
+    claiming.renew(edit state, id, held_until, tx.now)
+    http.json_of(200, ClaimView { ..shown, held_until })
+  })
 }
 
 fn release_claim(solver: Solver, request: Request, id: Str) -> Response {
