@@ -5,7 +5,7 @@ import ./ends { End, end_of }
 import ./fleet { Flight }
 import ./roles { Role }
 import ./route { Route }
-import ./state { max_changes_removed, Schedule, State }
+import ./state { max_changes_removed, Portion, Schedule, State }
 
 pub fn check(before: State, after: State, edit tx: Tx) {
   // A new table won't compile until it's listed here. The records only steer which groups are
@@ -78,6 +78,14 @@ pub fn check(before: State, after: State, edit tx: Tx) {
   })
 
   tx.guard_rule("only its solver or a planner ends a claim", are_claims_kept)
+
+  is_only_renewed = claims.all_changes(before.claims, (_, was, now) => match (was, now) {
+    (some(earlier), some(later)) => earlier.solver == tx.user_id
+      and later == Portion { ..earlier, held_until: later.held_until }
+    else => true
+  })
+
+  tx.guard_rule("only its solver edits a claim, and only its hold", is_only_renewed)
 
   are_holds_kept = assignments.all_changes(before.assignments, ((id, tail), was, _) => {
     was is none or holders(after, id, tail, tx.now) == 0

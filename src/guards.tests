@@ -230,3 +230,33 @@ test "one solver can't end another's claim" {
     expect tx.broken_rule?.text() == "only its solver or a planner ends a claim"
   }
 }
+
+// Returns the first rule that's broken by editing Uday's lapsed claim. Another claim has held its
+// aircraft since, and holds it until `taken_until`.
+fn broken_by_editing_claim(caller: Str, taken_until: Moment, make_edit: fn(edit Portion)) -> Text? {
+  var before = State {}
+  hold(edit before, "first", today - 1h)
+  hold(edit before, "second", taken_until)
+  var after = copy before, tx = saved_state.fake_tx(caller, today, Role.planner.rank)
+  var portion = after.claims.get("first") else panic("it was just added")
+  make_edit(edit portion)
+  after.claims.put("first", portion)
+  saved_state.run_rules(before, after, edit tx)
+  tx.broken_rule.map(broken => "{broken.text()}")
+}
+
+test "a planner can't renew another's claim, and its solver can't change more than its hold" {
+  rule = "only its solver edits a claim, and only its hold"
+  expect broken_by_editing_claim("uday", today, portion => portion.held_until = today + 1h) is none
+  expect broken_by_editing_claim("priya", today, portion => portion.held_until = today + 1h) == rule
+  expect broken_by_editing_claim("uday", today, portion => match each(0..3) {
+    0 => portion.schedule = "another"
+    1 => portion.solver = "ravi"
+    else => portion.aircraft = [Claimed { tail: "VT-S", version: 1 }]
+  }) == rule
+}
+
+test "a lapsed hold isn't renewed over another" {
+  expect broken_by_editing_claim("uday", today + 1ms, portion => portion.held_until = today + 1h)
+    == "no two claims hold one aircraft"
+}
