@@ -2,7 +2,8 @@
 import tasks
 import server/scenarios { Reply, TestClient, move_clock, stored_rows }
 import ./scenes {
-  admin, appoint, claimed_path, monday, monday_cost, swap, swap_saving, uploaded_path, with_server,
+  admin, appoint, claim_pair, claimed_path, holders_in, monday, monday_cost, renew, swap,
+  swap_saving, uploaded_path, with_server,
 }
 
 with scenarios
@@ -85,6 +86,77 @@ test "whatever fails, a claim is either ended for good, or still listed and usab
   })
 }
 
+test "whatever fails, a claim keeps its old hold or has the renewed one" {
+  set_time_limit(5m)
+  with_server(() => {
+    (planner, ravi) = (admin(), appoint("ravi", "solver"))
+    schedule = uploaded_path(planner, monday())
+    path = claimed_path(ravi, schedule)
+    before = ravi.get(path)
+    reply = simulate(() => renew(ravi, path, 480))
+
+    shown = ravi.get(path)
+    is_renewed = shown.text_at("held_until") != before.text_at("held_until")
+    if reply.end is :status(200) { expect is_renewed and shown.body == reply.body }
+    move_clock(1h)
+    expect claim_pair(planner, schedule).status() == if is_renewed { 409 } else { 201 }
+  })
+}
+
+test "if two lapsed holds are renewed as a new claim arrives, just one gets the aircraft" {
+  with_server(() => {
+    (asha, ravi, uday) = (admin(), appoint("ravi", "solver"), appoint("uday", "solver"))
+    schedule = uploaded_path(asha, monday())
+    first = claimed_path(ravi, schedule)
+    move_clock(1h)
+    second = claimed_path(uday, schedule)
+    move_clock(1h)
+
+    statuses = simulate(only: [], () => tasks.map_index(3, index => match index {
+      0 => renew(ravi, first, 60).status()
+      1 => renew(uday, second, 60).status()
+      else => claim_pair(asha, schedule).status()
+    }))
+
+    holders = holders_in(asha.get("{schedule}/claims")).filter(((_, is_holding)) => is_holding)
+    expect holders.size == 1
+    expect statuses == match holders[0].0 {
+      "ravi" => [200, 409, 409]
+      "uday" => [409, 200, 409]
+      else => [409, 409, 201]
+    }
+  })
+}
+
+test "if a lapsed hold is renewed as another's late proposal arrives, just one succeeds" {
+  with_server(() => {
+    (ravi, uday) = (appoint("ravi", "solver"), appoint("uday", "solver"))
+    schedule = uploaded_path(admin(), monday())
+    first = claimed_path(ravi, schedule)
+    move_clock(1h)
+    second = claimed_path(uday, schedule)
+    move_clock(1h)
+
+    (renewed, proposed) = simulate(
+      only: [],
+      () => tasks.all(() => renew(ravi, first, 60), () => propose_swap(uday, second)),
+    )
+    expect (renewed.status(), proposed.status()) is (200, 409) | (409, 201)
+  })
+}
+
+test "a renewal doesn't bring back a claim that a planner ends at the same time" {
+  with_server(() => {
+    (priya, ravi) = (appoint("priya", "planner"), appoint("ravi", "solver"))
+    schedule = uploaded_path(priya, monday())
+    path = claimed_path(ravi, schedule)
+    (renewed, ended) =
+      simulate(only: [], () => tasks.all(() => renew(ravi, path, 60), () => priya.delete(path)))
+    expect renewed.status() is 200 | 404 and ended.status() == 204
+    expect priya.get("{schedule}/claims").int_at("claims.size") == 0
+  })
+}
+
 test "if the clock goes back and revives a hold, neither claim overrides the other" {
   with_server(() => {
     (ravi, uday) = (appoint("ravi", "solver"), appoint("uday", "solver"))
@@ -96,6 +168,8 @@ test "if the clock goes back and revives a hold, neither claim overrides the oth
 
     expect propose_swap(ravi, first).text_at("error") == "aircraft_held"
     expect propose_swap(uday, second).text_at("error") == "aircraft_held"
+    expect renew(ravi, first, 1).text_at("error") == "aircraft_held"
+    expect renew(uday, second, 1).text_at("error") == "aircraft_held"
     expect ravi.delete(first).status() == 204
     expect propose_swap(uday, second).status() == 201
   })
