@@ -5,7 +5,7 @@ import server/scenarios { Reply, TestClient, kill, move_clock, start }
 import ./model {
   add_limits, model_breaches, model_is_linked, model_meet, model_total, random_schedule, rearrange,
 }
-import ./scenes { appoint, tails_in, uploaded_path, with_server }
+import ./scenes { appoint, renew, tails_in, uploaded_path, with_server }
 import ./upload { Upload, UploadedAircraft }
 
 with scenarios
@@ -229,8 +229,28 @@ fn World.end_claim(edit self, index: Int, is_by_planner: Bool) {
   @outcomes.add(if is_by_planner { "ended" } else { "released" })
 }
 
+fn World.renew_hold(edit self, index: Int, minutes: Int) {
+  var ticket = @tickets.remove(index)
+  expect renew(@solvers[(ticket.solver + 1) % names.size], ticket.path, minutes).status() == 404
+  reply = renew(@solvers[ticket.solver], ticket.path, minutes)
+  if ticket.is_stale {
+    expect reply.text_at("error") == "aircraft_changed"
+    @outcomes.add("renewal_changed")
+  } else if ticket.aircraft.any(each => @is_held(each.tail)) {
+    expect reply.text_at("error") == "aircraft_held"
+    @outcomes.add("renewal_held")
+  } else {
+    expect reply.is_time_near("held_until", 1m * minutes)
+    expect_routes(reply, ticket.aircraft)
+    @outcomes.add(if ticket.minutes_left > 0 { "renewed" } else { "renewed_late" })
+    ticket.minutes_left = minutes
+  }
+
+  @tickets.insert(index, ticket)
+}
+
 fn World.take_step(edit self, edit rng: Rng) {
-  step = if @tickets.is_empty() { 0 } else { rng.below(20) }
+  step = if @tickets.is_empty() { 0 } else { rng.below(22) }
   index = rng.below(max(@tickets.size, 1))
   match step {
     0..=2 if @tickets.size < 6 => {
@@ -241,6 +261,7 @@ fn World.take_step(edit self, edit rng: Rng) {
       move_clock(1h)
       for edit ticket in @tickets { ticket.minutes_left -= 60 }
     }
+    5..=6 => @renew_hold(index, minutes: 30 + 30 * rng.below(3))
     else => @propose(index, edit rng)
   }
 }
@@ -287,7 +308,8 @@ test "long runs agree with the model, and meet every outcome" {
 
   expect outcomes.keys().sorted() == [
     "accepted", "aircraft_changed", "aircraft_held", "ended", "flight_dropped", "flight_repeated",
-    "maintenance_overdue", "no_saving", "nothing_to_claim", "released", "too_soon", "wrong_airport",
+    "maintenance_overdue", "no_saving", "nothing_to_claim", "released", "renewal_changed",
+    "renewal_held", "renewed", "renewed_late", "too_soon", "wrong_airport",
   ]
 }
 
