@@ -25,7 +25,15 @@ data Routes is Json { id: Text, cost: Int, routes: List<Route> }
 data Proposal is Json { routes: Map<Text, List<Text>> }
 data Change is Json { saving: Int }
 data History is Json { changes: List<Change>, next: Text? }
-data Claim is Json { id: Text, solver: Text, holding: Bool, aircraft: List<Text> }
+
+data Claim is Json {
+  id: Text,
+  solver: Text,
+  held_until: Moment,
+  holding: Bool,
+  aircraft: List<Text>,
+}
+
 data Claims is Json { claims: List<Claim> }
 
 fn start() -> exec.Child {
@@ -160,16 +168,19 @@ fn recorded_savings(api: web.Client, schedule: Str) -> Int {
   }
 }
 
-// One solver holds as many aircraft as they may, and the planner frees them all.
+// One solver holds as many aircraft as they may and renews each hold, and the planner frees them
+// all.
 fn hoard_and_free(planner: web.Client, ravi: web.Client, schedule: Str) {
   for _ in 0..50 {
-    _ = ravi.post_json<Routes>("/schedules/{schedule}/claims", `{"size":8,"hold_minutes":480}`)
+    given = ravi.post_json<Routes>("/schedules/{schedule}/claims", `{"size":8,"hold_minutes":480}`)
+    _ = ravi.request("/claims/{given.id}/hold", web.Request { method: "PUT", body: :json(`{}`) })
   }
 
   claims = planner.get_json<Claims>("/schedules/{schedule}/claims").claims
   held =
     claims.filter(each => each.solver == "ravi" and each.holding).flat_map(each => each.aircraft)
   if claims.size != 50 or Set.of(held).size != 400 { panic("the list of claims is wrong") }
+  if claims.any(each => each.held_until > Clock.now() + 30m) { panic("a hold wasn't renewed") }
 
   for each in claims {
     _ = planner.request("/claims/{each.id}", web.Request { method: "DELETE" })

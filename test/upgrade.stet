@@ -10,7 +10,7 @@ import web
 const old_data: [(Str, [u8])] = embed "before_limits/"
 
 data Session is Json { token: Text }
-data Claim is Json { id: Text, schedule: Text }
+data Claim is Json { id: Text, schedule: Text, held_until: Moment }
 data Claims is Json { claims: List<Claim> }
 data Accepted is Json { saving: Int }
 
@@ -46,6 +46,11 @@ fn main() {
   [open] = api.get_json<Claims>("/claims").claims else panic("the claim is gone")
   check_shown(api.get_json<RawJson>("/schedules/{open.schedule}"), 3_125_000)
   check_shown(api.get_json<RawJson>("/claims/{open.id}"), 2_635_000)
+
+  renewal = web.Request { method: "PUT", body: :json(`{"hold_minutes":60}`) }
+  renewed = json.decode<Claim>(api.request("/claims/{open.id}/hold", renewal).body)
+  if not (59m < renewed.held_until - Clock.now() <= 60m) { panic("the hold wasn't renewed") }
+  if api.get_json<Claims>("/claims").claims != [renewed] { panic("the new hold isn't listed") }
 
   swap = `{"routes":{"VT-AAA":["XY201","XY202"],"VT-BBB":["XY101","XY102","XY203"]}}`
   accepted = api.post_json<Accepted>("/claims/{open.id}/proposal", swap)
