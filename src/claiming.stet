@@ -25,6 +25,15 @@ pub spec fn is_free(state: State, schedule: Str, tail: Str, now: Moment) -> Bool
   every id: Text { not holds(state, id, schedule, tail, now) }
 }
 
+// No claim but the one with this id holds any of the portion's aircraft.
+pub spec fn has_no_rival(state: State, id: Str, portion: Portion, now: Moment) -> Bool {
+  every claimed in portion.aircraft {
+    every other: Text {
+      other == id or not holds(state, other, portion.schedule, claimed.tail, now)
+    }
+  }
+}
+
 fn held_tails(state: State, schedule: Str, now: Moment) -> Set<Text> {
   claim every tail: Text { result.has(tail) == not is_free(state, schedule, tail, now) }
 
@@ -183,6 +192,18 @@ pub fn own_claim(state: State, solver: Str, id: Str) -> Portion {
 
 // Sets a new end to the claim's hold, unless another claim holds one of its aircraft by now.
 pub fn renew(edit state: State, id: Str, held_until: Moment, now: Moment) {
+  claim succeeds
+    == ((old state.claims).row(id) is some(portion) and has_no_rival(old state, id, portion, now))
+
+  // The claim has the new time, and nothing else has changed.
+  claim if succeeds {
+    (old state.claims).row(id) is some(earlier)
+      and state.claims.row(id) == Portion { ..earlier, held_until }
+  }
+
+  claim state.claims.differs_only_at(old state.claims, id)
+  claim identical(state, State { ..old state, claims: state.claims })
+
   portion = error.found(state.claims.get(id))
 
   // The claim is set aside, so any hold that's left on its aircraft is another's. A refusal doesn't

@@ -1,13 +1,13 @@
 // The rules in NOTES.md, as statements about one change to the store. `State.rules` has them proved
 // for every route, including any that's added later. They never run. guards.stet has those that do.
-import ./claiming { holds, is_free, is_unchanged }
+import ./claiming { has_no_rival, is_free, is_unchanged }
 import ./coverage { Plans }
 import ./ends { End, ends_as }
 import ./fleet { Flight }
 import ./merging { is_claimed }
 import ./proposal { keeps_pins }
 import ./route { cost_of }
-import ./state { Schedule, State }
+import ./state { Portion, Schedule, State }
 
 // The aircraft was there before and after, and its row changed.
 spec fn is_rerouted(before: State, after: State, key: (Text, Text)) -> Bool {
@@ -46,20 +46,28 @@ pub spec fn versions_follow_routes(before: State, after: State) -> Bool {
   }
 }
 
-// A claim is never edited. A new one is the caller's, and has free aircraft at their current
-// versions.
+// A new or edited claim is the caller's. It has its aircraft at their current versions, and no
+// other claim holds one, or did just before.
 pub spec fn claims_start_fresh(before: State, after: State, caller: Str, now: Moment) -> Bool {
   every id: Text {
     if after.claims.row(id) is some(portion) and before.claims.row(id) != portion {
-      before.claims.row(id) is none
-        and portion.solver == caller
-        and every index, claimed in portion.aircraft {
-          is_unchanged(after, portion, index)
-            and is_free(before, portion.schedule, claimed.tail, now)
-            and every other: Text {
-              other == id or not holds(after, other, portion.schedule, claimed.tail, now)
-            }
-        }
+      portion.solver == caller
+        and (every index in 0..portion.aircraft.size { is_unchanged(after, portion, index) })
+        and has_no_rival(before, id, portion, now)
+        and has_no_rival(after, id, portion, now)
+    }
+  }
+}
+
+// Only a claim's `held_until` is ever edited, and nothing else changes along with it.
+pub spec fn renewals_change_nothing_else(before: State, after: State) -> Bool {
+  every id: Text {
+    if before.claims.row(id) is some(earlier)
+        and after.claims.row(id) is some(later)
+        and later != earlier {
+      later == Portion { ..earlier, held_until: later.held_until }
+        and after.claims.differs_only_at(before.claims, id)
+        and identical(after, State { ..before, claims: after.claims })
     }
   }
 }

@@ -75,6 +75,8 @@ fn view_claim(state: State, id: Str, portion: Portion) -> ClaimView {
     state.schedules.row(portion.schedule)?.keep_ends == result.keep_ends
   }
 
+  claim if succeeds { result.held_until == portion.held_until }
+
   current = claiming.unchanged_routes(state, portion)
   routes = current.map(route => views.of_route(route))
   ClaimView {

@@ -254,6 +254,9 @@ pub State is saved_state.Stored {
       // Rule 11. Route's own claims cover the other limits.
       proved require invariants.pins_are_kept(before, after)
       proved require invariants.ends_are_kept(before, after)
+
+      // Rule 14.
+      proved require invariants.renewals_change_nothing_else(before, after)
     }
 
     guards.check(before, after, edit tx)
