@@ -60,6 +60,7 @@
 - A renewal is first refused as `GET /claims/:id` would be, then for a malformed body, and then with
   `aircraft_held`.
 - A retried renewal gets its first reply, with that `held_until`, even if a later one has moved it.
+  As with any write, it gets 409 `already_done` instead if that reply was over 1 MiB.
 - A solver may have 50 claims open, each holding up to 8 aircraft for up to eight hours at a time,
   and may renew them without end. Making a solver a newcomer again releases theirs.
 - A planner or an admin may end anyone's claim, lapsed or not, just as if its solver had released

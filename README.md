@@ -51,6 +51,7 @@ The roles are newcomer, solver, planner and admin, and each includes the ones be
 | `GET /schedules` | solver | Lists the schedules' names and dates |
 | `POST /schedules/:id/claims` | solver | Claims up to `size` aircraft (2 to 8, default 4) for `hold_minutes` (1 to 480, default 30) |
 | `GET /claims`, `/claims/:id` | solver | The caller's open claims, or one with all that's needed to solve it |
+| `PUT /claims/:id/hold` | solver | Sets their claim's hold to end `hold_minutes` from now (1 to 480, default 30), even if that's sooner, and returns the claim. A lapsed hold can be renewed, unless its aircraft have changed or another claim holds one |
 | `POST /claims/:id/proposal` | solver | Proposes `routes`: each aircraft's flight ids, in flying order |
 | `DELETE /claims/:id` | solver | Gives the aircraft back. A planner may end anyone's claim this way, lapsed or not |
 
@@ -65,7 +66,7 @@ A refusal has an `error` code and a `message`. The ones below have `details` too
 | 422 | an upload | `repeated`, `unknown_type`, `outside_period`, `too_many_flights`, `already_overdue` |
 | 422 | an upload or a proposal | `wrong_airport`, `too_soon`, `maintenance_overdue`, and those under [Limits](#limits) |
 | 422 | a proposal | `unclaimed_aircraft`, `unclaimed_flight`, `flight_dropped`, `flight_repeated`, `no_saving` |
-| 409 | a proposal | `aircraft_changed`, `aircraft_held` |
+| 409 | a proposal or a renewal | `aircraft_changed`, `aircraft_held` |
 | 409 | a claim | `nothing_to_claim`, `too_many_claims` |
 
 ## For planners
@@ -78,8 +79,9 @@ A refusal has an `error` code and a `message`. The ones below have `details` too
 - **Give limits with the upload.** Without them, a solver may send any type to any airport, and
   leave an aircraft anywhere at the end.
 - **If solvers get `nothing_to_claim`,** see who holds the aircraft with
-  `GET /schedules/:id/claims`, and free them with `DELETE /claims/:id`. That solver may claim again.
-  To stop them, make them a newcomer, which also ends all of their claims.
+  `GET /schedules/:id/claims`, and free them with `DELETE /claims/:id`, since a hold that keeps
+  being renewed never lapses. That solver may claim again. To stop them, make them a newcomer, which
+  also ends all of their claims.
 
 ## A schedule
 [examples/monday.json](examples/monday.json) is a whole one. It may have up to 62 days, 1,000
@@ -139,6 +141,8 @@ a request finishes: it could still panic, or run out of time or memory.
   edited or removed while the schedule exists.
 - A new claim gets no aircraft that another holds, and records each one's current version. A version
   goes up by one when its aircraft's flights change, and never otherwise.
+- Only its solver edits a claim, and only its `held_until`, while its aircraft are unchanged and no
+  other claim holds one. That changes no plan, history, track record or other claim.
 - An aircraft changes only by using up the caller's own claim on it, if all of that claim's aircraft
   still have their versions and no other claim holds it.
 - Removing a schedule leaves none of its routes, claims or track records. Any history that's left
@@ -162,6 +166,9 @@ starts overdue, or what a removed schedule left behind.
 - A claim is opened unless its solver has 50 already. It shows the stored routes with their
   limits and prices, and only while they have the versions that it recorded. It also shows the
   schedule's `keep_ends`.
+- Renewing an open claim stores the new `held_until` if, and only if, no other claim holds one of
+  its aircraft. That a renewal is first refused as `GET /claims/:id` would be, that a refused one
+  saves nothing, and that its reply and both lists show the stored time are only tested.
 - A page of a schedule's claims has only stored claims of that schedule. That the pages miss none,
   go oldest first and give each solver's name is only tested.
 - An open claim is released if, and only if, the caller is its solver, a planner or an admin. That
@@ -182,8 +189,9 @@ schedule, or ends someone else's claim. Those two aren't proved.
 It also checks most of what's proved of every write (src/guards.stet). It refuses a change that
 drops, repeats or alters a flight, moves a pinned one, breaks `keep_ends`, misprices a new schedule,
 edits more of one than its cost, changes a route without a new version, changes a held aircraft,
-gives one aircraft to two claims, changes a plan without making it cheaper, records a saving or a
-cost that isn't the real one, rewrites the history, or removes more than 25 of its rows at once.
+gives one aircraft to two claims, edits someone else's claim or more of one than its hold, changes a
+plan without making it cheaper, records a saving or a cost that isn't the real one, rewrites the
+history, or removes more than 25 of its rows at once.
 
 ## What's only tested
 - Who may use each route, and that only its solver can read a claim by `GET /claims/:id`.
@@ -192,9 +200,9 @@ cost that isn't the real one, rewrites the history, or removes more than 25 of i
 - That past success steers the choice of groups.
 - Reading a request, passing it to the functions above, and writing the reply. Random runs of the
   whole service, with three solvers and a planner, are compared with a plain model of the rules:
-  its groups, holds, list of claims, limits, refusals, plan and history.
+  its groups, holds, renewals, list of claims, limits, refusals, plan and history.
 - Which code and details a broken limit gets, and its place among the other refusals.
-- That crashes, disk faults, retries and races leave a merge whole or absent.
+- That crashes, disk faults, retries and races leave a merge or a renewal whole or absent.
 - That an ended claim stays ended, even after a crash or a disk fault, and that if it's ended just
   as its proposal arrives, only one of the two succeeds.
 - The largest schedule, on the built program, with four solvers at once, both with no limits and
