@@ -141,34 +141,38 @@ a request finishes: it could still panic, or run out of time or memory.
   edited or removed while the schedule exists.
 - A new claim gets no aircraft that another holds, and records each one's current version. A version
   goes up by one when its aircraft's flights change, and never otherwise.
-- Only its solver edits a claim, and only its `held_until`, while its aircraft are unchanged and no
-  other claim holds one. That changes no plan, history, track record or other claim.
-- An aircraft changes only by using up the caller's own claim on it, if all of that claim's aircraft
-  still have their versions and no other claim holds it.
+- A claim is renewed only by its solver, and only while its aircraft are unchanged and no other
+  claim holds one. Its `held_until` changes, and nothing else: no plan, history or other claim.
+- An aircraft's flights change only if the caller has a claim on it, none of that claim's aircraft
+  has changed since, and no other claim holds it. The change ends that claim.
 - Removing a schedule leaves none of its routes, claims or track records. Any history that's left
   is marked to be cleared. That it then goes is only tested.
 
 Rows that an earlier release saved aren't checked again for a repeated flight id, an aircraft that
 starts overdue, or what a removed schedule left behind.
 
-**Of the functions that the routes call:**
+**Of the steps that requests are built from.** Each step is proved by itself. That a request takes
+the right steps in the right order, and replies with their results, is only tested.
 - An upload that has been read is accepted if, and only if, it has at most 50,000 flights, repeats
   no flight id, tail or type, names only listed types, and each aircraft doesn't start overdue and
   can fly its flights within its limits, and they depart on the schedule's days. Where those days
   begin and end is only tested.
 - Each aircraft is stored with its uploaded type, `starts_at`, `ready`, `nights_away`, flights and
   limits. That the upload's `keep_ends` is the one that's stored is only tested.
-- A route's price is what the list above says, whatever its limits.
-- A hold lasts until `held_until`, and no longer. That this is `hold_minutes` away is only tested.
+- A route's `total` cost is as [A schedule](#a-schedule) says, whatever its limits. Its split into
+  `flying`, `lost_fares` and `nights_away` is only tested, and so is adding up the routes for the
+  `cost` that a plan or a claim shows.
+- An open claim holds its aircraft until its stored `held_until`, and no longer. That this is
+  `hold_minutes` away, and is the time that a renewal's reply and the lists show, is only tested.
 - A group has from 2 to `size` free aircraft, linked by stored routes that meet, and one is found
   whenever two free aircraft meet. When a stay at an airport begins and ends, as at `ends_by`, is
   only tested, and so is that a group is as large as it can be.
-- A claim is opened unless its solver has 50 already. It shows the stored routes with their
-  limits and prices, and only while they have the versions that it recorded. It also shows the
-  schedule's `keep_ends`.
-- Renewing an open claim stores the new `held_until` if, and only if, no other claim holds one of
-  its aircraft. That a renewal is first refused as `GET /claims/:id` would be, that a refused one
-  saves nothing, and that its reply and both lists show the stored time are only tested.
+- Once a group is found, a claim is opened unless its solver has 50 already. It shows the stored
+  routes with their limits and `total` costs, and only while they're unchanged. It also shows its
+  stored `held_until` and the schedule's `keep_ends`.
+- If a solver can still read its claim, renewing it stores the new `held_until`, unless another
+  claim holds one of its aircraft. That a renewal gets the same refusals as `GET /claims/:id`, and
+  that a refused one saves nothing, is only tested.
 - A page of a schedule's claims has only stored claims of that schedule. That the pages miss none,
   go oldest first and give each solver's name is only tested.
 - An open claim is released if, and only if, the caller is its solver, a planner or an admin. That
@@ -180,7 +184,7 @@ starts overdue, or what a removed schedule left behind.
   flown, keeps the limits that the claim shows and is strictly cheaper, if those aircraft are
   unchanged and no other claim holds one.
 - Each move that's recorded really happened, and no aircraft gains a flight without one. That no
-  move is listed twice is only tested.
+  move is listed twice, and that a change names the right solver, is only tested.
 
 ## What's checked on every write
 As the server runs, the store refuses a change by anyone but a planner that adds or removes a
@@ -198,7 +202,7 @@ history, or removes more than 25 of its rows at once.
 - That no reply tells a newcomer that a schedule exists, or a solver which of the others made a
   change or holds a claim.
 - That past success steers the choice of groups.
-- Reading a request, passing it to the functions above, and writing the reply. Random runs of the
+- Reading a request, passing it to the steps above, and writing the reply. Random runs of the
   whole service, with three solvers and a planner, are compared with a plain model of the rules:
   its groups, holds, renewals, list of claims, limits, refusals, plan and history.
 - Which code and details a broken limit gets, and its place among the other refusals.
