@@ -1,5 +1,10 @@
-import server/scenarios
-import ./scenes { admin, appoint, give_role, monday, sign_up, uploaded_path, with_server }
+import json
+import tasks
+import server/scenarios { TestClient, start }
+import ./scenes {
+  admin, appoint, claim_pair, give_role, monday, monday_cost, sign_up, tails_in, uploaded_path,
+  with_server,
+}
 
 with scenarios
 
@@ -70,5 +75,67 @@ test "only losing a role withholds earlier replies, even once it's given back" {
     } else {
       expect ravi.post(claims, `{}`).body == first.body
     }
+  })
+}
+
+test "an admin lowers another, who loses their claims and their access" {
+  with_server(() => {
+    (asha, dev) = (admin(), appoint("dev", "admin"))
+    (priya, _) = (appoint("priya", "planner"), appoint("pia", "planner"))
+    schedule = uploaded_path(asha, monday())
+    expect tails_in(claim_pair(dev, schedule)) == ["VT-AAA", "VT-BBB"]
+    for (giver, name) in [(priya, "dev"), (priya, "pia"), (dev, "dev")] {
+      refusal = give_role(giver, name, "newcomer")
+      expect refusal.status() == 403 and refusal.text_at("error") == "outranked"
+    }
+
+    expect give_role(asha, "dev", "newcomer").status() == 200
+    expect dev.get(schedule).status() == 403 and dev.delete(schedule).status() == 403
+    expect asha.get("{schedule}/claims").int_at("claims.size") == 0
+    expect asha.get(schedule).int_at("cost") == monday_cost
+  })
+}
+
+fn restart_with_admin(name: Str) {
+  start(["ADMIN_NAME={name}", "ADMIN_PASSWORD={name} password"])
+}
+
+// Each member's role, by their name.
+fn roles_shown_to(planner: TestClient) -> Map<Text, Role> {
+  Map.of(
+    json.decode<MemberPage>(planner.get("/members").body).members,
+    member => (member.name, member.role),
+  )
+}
+
+test "a new ADMIN_NAME takes back control, and no restart undoes that" {
+  with_server(() => {
+    restart_with_admin("tara")
+    tara = scenes.log_in("tara")
+    expect give_role(tara, "asha", "newcomer").status() == 200
+    restart_with_admin("asha")
+    expect roles_shown_to(tara) == Map.of_pairs([("asha", Role.newcomer), ("tara", Role.admin)])
+    expect scenes.log_in("asha").get("/schedules").status() == 403
+  })
+}
+
+test "if two admins lower each other at the same moment, just one succeeds, and stays an admin" {
+  role = each(Role.newcomer, Role.solver, Role.planner)
+  with_server(() => {
+    restart_with_admin("tara")
+    (tara, dev) = (scenes.log_in("tara"), appoint("dev", "admin"))
+    expect give_role(tara, "asha", "newcomer").status() == 200
+    (by_tara, by_dev) = simulate(
+      only: [],
+      () => tasks.all(
+        () => give_role(tara, "dev", role.name),
+        () => give_role(dev, "tara", role.name),
+      ),
+    )
+
+    expect (by_tara.status(), by_dev.status()) is (200, 403) | (403, 200)
+    (winner, loser) = if by_tara.status() == 200 { ("tara", "dev") } else { ("dev", "tara") }
+    roles = roles_shown_to(scenes.log_in(winner))
+    expect roles.get(winner) == :admin and roles.get(loser) == role
   })
 }
