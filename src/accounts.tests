@@ -1,4 +1,5 @@
 import json
+import random
 import tasks
 import server/scenarios { TestClient, start }
 import ./scenes {
@@ -138,4 +139,70 @@ test "if two admins lower each other at the same moment, just one succeeds, and 
     roles = roles_shown_to(scenes.log_in(winner))
     expect roles.get(winner) == :admin and roles.get(loser) == role
   })
+}
+
+type Person = asha | dev | pia | tara
+type RoleStep = give(giver: Person, taker: Person, role: Role) | restart(admin: Person)
+
+// Who may give which role to someone else, who now has the role `held`.
+table may_give(giver: Role, held: Role, role: Role) -> Bool {
+  :admin   | _                    | _      => true
+  :planner | _                    | :admin => false
+  :planner | :newcomer or :solver | _      => true
+  _        | _                    | _      => false
+}
+
+// Takes the steps with Asha as the first admin, and Dev and Pia in these roles.
+fn play_roles(dev: Role, pia: Role, steps: [RoleStep]) {
+  with_server(() => {
+    var roles = Map<Text, Role>(), clients = Map<Text, TestClient>()
+    (roles["asha"], clients["asha"]) = (Role.admin, admin())
+    for (name, role) in [("dev", dev), ("pia", pia)] {
+      (roles[name], clients[name]) = (role, appoint(name, role.name))
+    }
+
+    for step in steps {
+      match step {
+        :give(giver, taker, role) => {
+          own = roles.get(giver.name) else continue
+          held = roles.get(taker.name) else continue
+          is_allowed = giver != taker and may_give(own, held, role)
+          client = clients.get(giver.name) else panic("each member has a client")
+          expect give_role(client, taker.name, role.name).status()
+            == if is_allowed { 200 } else { 403 }
+          if is_allowed { roles[taker.name] = role }
+        }
+        :restart(named) => {
+          restart_with_admin(named.name)
+          if not roles.has(named.name) {
+            (roles[named.name], clients[named.name]) = (Role.admin, scenes.log_in(named.name))
+          }
+        }
+      }
+
+      admins = roles.keys().filter(name => roles.get(name) == :admin)
+      expect not admins.is_empty()
+      expect roles_shown_to(clients.get(admins[0]) else panic("each member has a client")) == roles
+    }
+  })
+}
+
+test "each role may give just what it should, to each other role and to itself" {
+  (giver, held, role) = (each(Role.all), each(Role.all), each(Role.all))
+  play_roles(giver, held, [:give(:dev, :dev, role), :give(:dev, :pia, role)])
+}
+
+test "through random changes and restarts, roles follow the rule, and an admin remains" (
+  seed: Int,
+) {
+  set_time_limit(5m)
+  var rng = random.new(seed), steps = List<RoleStep>()
+  for _ in 0..100 {
+    (one, other) = (Person.all[rng.below(4)], Person.all[rng.below(4)])
+    steps.push(
+      if rng.chance(0.05) { :restart(one) } else { :give(one, other, Role.all[rng.below(4)]) }
+    )
+  }
+
+  play_roles(:admin, :admin, steps)
 }
