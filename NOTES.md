@@ -24,6 +24,7 @@
 14. Renewing a hold changes no plan, no history and no other claim.
 15. A hold lasts until the `held_until` that its solver and the planners are shown, and no longer,
     unless its claim is ended first.
+16. Only an admin can lower an admin, and at least one admin always remains.
 
 ## Other rules
 - The service serves one airline. Every planner sees every schedule, and every solver may claim in

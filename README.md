@@ -42,7 +42,7 @@ The roles are newcomer, solver, planner and admin, and each includes the ones be
 |-|-|-|
 | `POST /join`, `/login` | anyone | Take `name` and `password`, and return a `token`. `POST /logout` ends it |
 | `GET /members` | planner | Lists the members and their roles |
-| `PUT /members/:name/role` | planner | Gives a `role`, up to the caller's own, to someone below them |
+| `PUT /members/:name/role` | planner | Gives a `role`, up to the caller's own, to someone below them. An admin may also give any role to another admin. Nobody changes their own |
 | `POST /schedules` | planner | Uploads a schedule |
 | `GET /schedules/:id` | planner | The current plan, with each aircraft's flights and costs |
 | `GET /schedules/:id/changes` | planner | Every accepted change, oldest first: its solver, moves and saving |
@@ -82,6 +82,18 @@ A refusal has an `error` code and a `message`. The ones below have `details` too
   `GET /schedules/:id/claims`, and free them with `DELETE /claims/:id`, since a hold that keeps
   being renewed never lapses. That solver may claim again. To stop them, make them a newcomer, which
   also ends all of their claims.
+
+## For whoever runs it
+### Taking back control
+Any admin can shut out another, by making them a newcomer. If you have no admin that you can trust:
+1. Stop the service, and start it with a new `ADMIN_NAME` and `ADMIN_PASSWORD`. Use a `PORT` that
+   only you can reach, or the other admin could lower the new one first.
+2. Log in under that name, and make the other admin a newcomer. Look in `GET /members` for any other
+   account that they gave a role to, and lower that too.
+3. Start the service as usual.
+
+The name has to be one that no account has. An `ADMIN_NAME` that's taken changes nothing, so no
+restart gives anyone back a role or a password.
 
 ## A schedule
 [examples/monday.json](examples/monday.json) is a whole one. It may have up to 62 days, 1,000
@@ -199,6 +211,8 @@ history, or removes more than 25 of its rows at once.
 
 ## What's only tested
 - Who may use each route, and that only its solver can read a claim by `GET /claims/:id`.
+- That only an admin can lower an admin, that one always remains, even if two lower each other at
+  once, and that no restart undoes a lowering.
 - That no reply tells a newcomer that a schedule exists, or a solver which of the others made a
   change or holds a claim.
 - That past success steers the choice of groups.

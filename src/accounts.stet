@@ -48,12 +48,21 @@ fn list_members(_: Planner, wanted: paging.Wanted) -> MemberPage {
 
 data NewRole is Json { role: Role }
 
-// The library lets a caller give roles up to their own, and only to those below them.
 fn set_role(planner: Planner, request: Request, name: Str, new: NewRole) -> Response {
   database.write(request, planner, (state, tx) => {
     // Nobody's name is verified here, so an email address is found like any other name.
     member = error.found(tx.members.any_by_name(name))
-    members.set_role(edit tx, member.id, new.role.rank, members.as_staff(planner), database)
+
+    // Staff give roles up to their own, to those below them. An admin may also give one to another
+    // admin. That leaves the giver an admin, since the store refuses a write by anyone who was
+    // lowered after sending it.
+    permission = if tx.role == Role.admin.rank and member.id != tx.user_id {
+      members.allowed_by_app()
+    } else {
+      members.as_staff(planner)
+    }
+
+    members.set_role(edit tx, member.id, new.role.rank, permission, database)
     if new.role is :newcomer { claiming.release_all(edit state, member.id) }
     if new.role.rank < member.role { tx.withhold_stored_responses(member.id) }
     http.json_of(200, MemberView { name: member.name, role: new.role })

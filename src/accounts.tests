@@ -1,7 +1,7 @@
 import json
 import random
 import tasks
-import server/scenarios { TestClient, start }
+import server/scenarios { TestClient, start, wait }
 import ./scenes {
   admin, appoint, claim_pair, give_role, monday, monday_cost, sign_up, tails_in, uploaded_path,
   with_server,
@@ -205,4 +205,22 @@ test "through random changes and restarts, roles follow the rule, and an admin r
   }
 
   play_roles(:admin, :admin, steps)
+}
+
+test "a lowered admin's request does nothing, though it began before the lowering" {
+  // If the body took long, the library asks for the request again, in place of refusing it.
+  (sending, status) = each((2s, 403), (20s, 503))
+  with_server(() => {
+    (asha, dev) = (admin(), appoint("dev", "admin"))
+    (late, lowered) = tasks.all(
+      () => give_role(dev.with_slow_body(sending), "asha", "newcomer"),
+      () => {
+        wait(1s)
+        give_role(asha, "dev", "planner")
+      },
+    )
+
+    expect lowered.status() == 200 and late.status() == status
+    expect roles_shown_to(asha) == Map.of_pairs([("asha", Role.admin), ("dev", Role.planner)])
+  })
 }
