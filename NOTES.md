@@ -25,12 +25,18 @@
 15. A hold lasts until the `held_until` that its solver and the planners are shown, and no longer,
     unless its claim is ended first.
 16. Only an admin can lower an admin, and at least one admin always remains.
+17. A token or password from before a password change never works after it, unless that password is
+    chosen again. Even then, the earlier tokens stay ended.
 
 ## Other rules
 - The service serves one airline. Every planner sees every schedule, and every solver may claim in
   any of them, and so learn its demand and fares. A solver isn't told who changed an aircraft.
 - Anyone may join under any free name, even an email address or one that looks like a member's.
   Nothing verifies it.
+- A password has 8 to 4,096 characters, and can't be a common one or the member's own name. A new
+  one is checked before the old one is. After several wrong old passwords, tries wait or get 429.
+- A change of password ends the token that it was sent with, so a retry gets 401. If its reply is
+  lost, the member logs in with the new password.
 - Maintenance is both a rule and a cost. A type of aircraft may go only so many nights in a row
   without a stay at one of its bases, and each night without one may also have a price. An upload
   with an aircraft that's already overdue is refused.

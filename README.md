@@ -41,6 +41,7 @@ The roles are newcomer, solver, planner and admin, and each includes the ones be
 | Route | Who | What it does |
 |-|-|-|
 | `POST /join`, `/login` | anyone | Take `name` and `password`, and return a `token`. `POST /logout` ends it |
+| `PUT /password` | any member | Takes `old_password` and `new_password`, and returns a new `token`. The caller's earlier tokens stop working |
 | `GET /members` | planner | Lists the members and their roles |
 | `PUT /members/:name/role` | planner | Gives a `role`, up to the caller's own, to someone below them. An admin may also give any role to another admin. Nobody changes their own |
 | `POST /schedules` | planner | Uploads a schedule |
@@ -59,7 +60,8 @@ Members, schedules, changes and a schedule's claims come in pages: pass a reply'
 until there's none. To retry a write safely, send an `idempotency-key` header. `GET /healthz` is a
 readiness check.
 
-A refusal has an `error` code and a `message`. The ones below have `details` too.
+A refusal has an `error` code and a `message`. A wrong `old_password` gets 403 `bad_password`, and a
+`new_password` that joining would refuse gets the same 400 `bad_password`. The ones below have `details` too.
 
 | Status | Refusing | Codes |
 |-|-|-|
@@ -213,6 +215,8 @@ history, or removes more than 25 of its rows at once.
 - Who may use each route, and that only its solver can read a claim by `GET /claims/:id`.
 - That only an admin can lower an admin, that one always remains, even if two lower each other at
   once, and that no restart undoes a lowering.
+- That no token or password from before a change of password works after it, through races, crashes
+  and restarts.
 - That no reply tells a newcomer that a schedule exists, or a solver which of the others made a
   change or holds a claim.
 - That past success steers the choice of groups.

@@ -1,11 +1,11 @@
 // These find every route by themselves, including any that's added later.
 import server/access_test { Customer }
 import server/request_search
-import server/scenarios { Reply, TestClient, anonymous }
+import server/scenarios { Reply, TestClient, anonymous, as_user }
 import server/two_worlds
 import ./scenes {
-  admin, appoint, claimed_path, log_in, monday, path_of, renew, sign_up, swap, uploaded_path,
-  with_server,
+  admin, appoint, change_password, claimed_path, log_in, monday, path_of, renew, sign_up, swap,
+  uploaded_path, with_server,
 }
 
 with scenarios
@@ -22,7 +22,8 @@ fn with_limits() -> Text {
 
 // Each solver is a customer, with one claim that's open and one proposal that was accepted.
 fn set_up_solver(name: Str) -> Customer {
-  (planner, solver) = (admin(), appoint(name, "solver"))
+  (planner, password) = (admin(), "{name} password")
+  solver = as_user(name).with_login(change_password(appoint(name, "solver"), password, password))
   (spare, newcomer) = (log_in(name), sign_up("{name}new"))
   (first, second) = (uploaded_path(planner, monday()), uploaded_path(planner, with_limits()))
   held = solver.post("{first}/claims", `{"size":2,"hold_minutes":60}`)
@@ -38,7 +39,7 @@ fn set_up_solver(name: Str) -> Customer {
       "/schedules/:id/changes",
       "GET /schedules/:id/claims",
     ],
-    refused: [(newcomer, "/* except /join /login /logout /healthz")],
+    refused: [(newcomer, "/* except /join /login /logout /password /healthz")],
     leavers: [(spare, spare.new_request("POST", "/logout", ""))],
   }
 }

@@ -1,11 +1,14 @@
-// Signing up, logging in and giving roles. A new account can't see or do anything.
+// Signing up, logging in, passwords and roles. A new account can't see or do anything.
 import error
 import json { Json }
+import unicode
+import server/account
 import server/http { Anyone, NoLimit, Request, Response, SignedIn }
 import server/members
 import server/verbs { Verbs }
 import ./claiming
 import ./paging
+import ./refusals { refuse }
 import ./roles { Planner, Role }
 import ./state { database }
 
@@ -18,6 +21,7 @@ pub fn add_routes(edit router: http.Router<Text>) {
   router.with(members.slow, group => {
     group.write("POST /join", join)
     group.write("POST /login", log_in)
+    group.write("PUT /password", change_password)
   })
 }
 
@@ -32,6 +36,31 @@ fn log_in(_: Anyone<NoLimit>, request: Request) -> Response {
 
 fn log_out(caller: SignedIn<Text>, request: Request) -> Response {
   members.log_out(request, caller, database)
+}
+
+// The library ends all of the caller's tokens, and adds a new one to the reply.
+fn change_password(caller: SignedIn<Text>, request: Request) -> Response {
+  old_password = account.password_in(request, "old_password")
+  new_password = account.password_in(request, "new_password")
+  refuse_name_as_password(caller, request)
+  members.new_password(
+    request,
+    caller,
+    old_password,
+    new_password,
+    database,
+    (_, member) => member.to_response(),
+  )
+}
+
+// The library applies its other rules to every new password, but this one only on joining.
+fn refuse_name_as_password(caller: SignedIn<Text>, request: Request) {
+  // A Password can't be compared. One that can't be read as text has a NUL, which no name has.
+  typed = account.text_in(request, "new_password") catch _ { return }
+  member = database.members().get(caller.id) else panic("a caller is a member")
+  if unicode.name_key(typed) == unicode.name_key(member.name) {
+    fail refuse(400, "bad_password", "The password can't be the name that you sign in with.")
+  }
 }
 
 data MemberView is Json { name: Text, role: Role }

@@ -5,19 +5,13 @@ import tasks
 import server/scenarios { Reply, TestClient, anonymous, as_user, kill, start, wait }
 import ./roles { Role }
 import ./scenes {
-  admin, appoint, claimed_path, log_in, monday, sign_up, uploaded_path, with_server,
+  admin, appoint, change_password, claimed_path, log_in, monday, sign_up, uploaded_path,
+  with_server,
 }
 
 with scenarios
 
 const another = "another long password"
-
-fn change_password(member: TestClient, old_password: Str, new_password: Str) -> Reply {
-  member.put(
-    "/password",
-    json.object().put("old_password", old_password).put("new_password", new_password).finish(),
-  )
-}
 
 fn enter(path: Str, name: Str, password: Str) -> Reply {
   anonymous().post(path, json.object().put("name", name).put("password", password).finish())
@@ -107,13 +101,21 @@ test "only the latest password works, and only the tokens given since it was cho
 }
 
 test "a new password is refused if joining would refuse it, and in the same way" {
-  password = each("", "1234567", "iloveyou", "x".repeat(4_097), "ravi.shankar", "Ravi.Shankar")
+  password = each(
+    "",
+    "1234567",
+    "iloveyou",
+    "x".repeat(4_097),
+    "ravi.shankar",
+    " Ravi.Shankar ",
+    "ravi.ſhankar",
+  )
   with_server(() => {
     usual = enter("/join", "ravi.shankar", password)
     ravi = sign_up("ravi.shankar")
     refusal = change_password(ravi, "ravi.shankar password", password)
     expect is_bad_password(usual, 400) and is_bad_password(refusal, 400)
-    expect refusal.text_at("message") == usual.text_at("message")
+    expect refusal.body == usual.body
     expect is_signed_in(ravi) and is_signed_in(log_in("ravi.shankar"))
   })
 }
@@ -167,7 +169,7 @@ test "a write with an earlier token does nothing, though it began before the cha
       },
     )
 
-    expect changed.status() == 200 and late.status() != 201
+    expect changed.status() == 200 and late.status() == 401
     expect as_user("asha").with_login(changed).get("/schedules").int_at("schedules.size") == 0
   })
 }

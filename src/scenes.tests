@@ -17,6 +17,13 @@ pub fn sign_up(name: Str) -> TestClient { enter("/join", name) }
 pub fn log_in(name: Str) -> TestClient { enter("/login", name) }
 pub fn admin() -> TestClient { log_in("asha") }
 
+pub fn change_password(member: TestClient, old_password: Str, new_password: Str) -> Reply {
+  member.put(
+    "/password",
+    json.object().put("old_password", old_password).put("new_password", new_password).finish(),
+  )
+}
+
 pub fn give_role(giver: TestClient, name: Str, role: Str) -> Reply {
   giver.put("/members/{name}/role", json.object().put("role", role).finish())
 }
