@@ -195,25 +195,40 @@ test "a claim whose aircraft have changed isn't renewed, whether or not they're 
   })
 }
 
-test "a renewal survives a restart, and a retry doesn't repeat it" {
+test "a renewal survives a restart, and one that repeats its key is judged afresh" {
   with_server(() => {
-    Scene { ravi, path, .. } = claim_at_ten()
-    retrying = ravi.with_header("idempotency-key", "more-time")
+    Scene { asha, ravi, schedule, path, .. } = claim_at_ten()
+    keyed = ravi.with_header("idempotency-key", "k")
     set_clock("10:20")
-    first = renew(retrying, path, 60)
+    expect is_held_until(renew(keyed, path, 60), "11:20")
     kill()
     start([])
     expect is_held_until(ravi.get(path), "11:20")
 
     set_clock("10:25")
-    again = renew(retrying, path, 60)
-    expect again.status() == 200 and again.body == first.body
-    expect is_held_until(ravi.get(path), "11:20")
+    again = renew(keyed, path, 60)
+    expect is_held_until(again, "11:25")
+    expect asha.get("{schedule}/claims").text_at("claims.0.held_until")
+      == again.text_at("held_until")
 
-    // Nor does it undo a later renewal.
-    expect is_held_until(renew(ravi, path, 5), "10:30")
-    expect renew(retrying, path, 60).body == first.body
-    expect is_held_until(ravi.get(path), "10:30")
+    set_clock("10:30")
+    expect is_held_until(renew(keyed, path, 5), "10:35")
+    expect asha.delete(path).status() == 204
+    expect renew(keyed, path, 60).status() == 404
+  })
+}
+
+test "a renewal uses up no key, and leaves another write's key as it was" {
+  with_server(() => {
+    Scene { asha, ravi, path, .. } = claim_at_ten()
+    (keyed, other) = (ravi.with_header("idempotency-key", "k"), uploaded_path(asha, monday()))
+    expect renew(keyed, path, 60).status() == 200
+    first = claim_pair(keyed, other)
+    expect first.status() == 201
+
+    expect is_held_until(renew(keyed, path_of(first), 5), "10:05")
+    expect claim_pair(keyed, other).body == first.body
+    expect ravi.get("/claims").int_at("claims.size") == 2
   })
 }
 

@@ -1,0 +1,87 @@
+// Helpers for the scripts that run the built server. The program's path is in PROGRAM, and its
+// address in URL.
+import exec
+import json { Json }
+import settings
+import time
+import web
+
+pub data Created is Json { id: Text }
+pub data Claim is Json { id: Text, aircraft: List<Text> }
+pub data Claims is Json { claims: List<Claim> }
+data Session is Json { token: Text }
+
+// Starts the server with Asha as its admin, in a gigabyte of memory.
+pub fn start() -> exec.Child {
+  program = settings.program("PROGRAM") else panic("PROGRAM isn't set")
+  options = exec.Start {
+    output: :pipe,
+    settings: [
+      exec.EnvVar { name: "ADMIN_NAME", value: "asha" },
+      exec.EnvVar { name: "ADMIN_PASSWORD", value: "a long password" },
+      exec.EnvVar { name: "STET_MEMORY", value: "1G" },
+    ],
+    overrides: exec.any_environment(),
+  }
+
+  :started(server) = exec.start(program, options) else panic("the server didn't start")
+  if Exec.stream(server, :output)?.next() is none { panic("the server didn't start") }
+  server
+}
+
+pub fn stop(server: exec.Child) {
+  if exec.stop(server, :term, 30s) is not :exited(0) { panic("the server didn't stop cleanly") }
+}
+
+fn enter(path: Url, name: Str) -> web.Client {
+  url = settings.url("URL") else panic("URL isn't set")
+  login = json.object().put("name", name).put("password", "a long password").finish()
+  session = web.Client { site: web.site(url) }.post_json<Session>(path, login)
+  web.Client { site: web.site(url), auth: web.bearer_from_secret(copy session.token, url) }
+}
+
+pub fn admin() -> web.Client { enter("/login", "asha") }
+
+pub fn new_solver(name: Str) -> web.Client {
+  solver = enter("/join", name)
+  _ = admin().request("/members/{name}/role", web.Request {
+    method: "PUT",
+    body: :json(`{"role":"solver"}`),
+  })
+
+  solver
+}
+
+// It departs this many minutes after the start of the first day, and takes an hour.
+pub fn flight_json(id: Str, from: Str, to: Str, departs: Int) -> Text {
+  midnight = time.parse("2027-03-01T00:00:00+05:30") else panic("that's a time")
+  json.object()
+    .put("id", id)
+    .put("from", from)
+    .put("to", to)
+    .put("departs", midnight + 1m * departs)
+    .put("arrives", midnight + 1m * departs + 1h)
+    .put("demand", 100)
+    .put("fare", 5_000)
+    .finish()
+}
+
+pub fn aircraft_json(tail: Str, starts_at: Str, flights: [Text]) -> Text {
+  json.object()
+    .put("tail", tail)
+    .put("type", "A")
+    .put("starts_at", starts_at)
+    .raw_list("flights", flights)
+    .finish()
+}
+
+// A schedule of 62 days, whose one type needs no maintenance.
+pub fn schedule_json(fleet: [Text]) -> Text {
+  """
+    \{"name":"Test","first_day":"2027-03-01","days":62,
+    "types":[\{"name":"A","seats":180,"turnaround_minutes":30,"cost_per_departure":1,
+    "cost_per_minute":1,"cost_per_night_away":0,"maintenance_bases":[],
+    "maintenance_minutes":300,"max_nights_away":62}],
+    "aircraft":[{fleet.join(",")}]}
+    """
+}
