@@ -226,13 +226,19 @@ fn World.end_claim(edit self, index: Int, is_by_planner: Bool) {
   caller = if is_by_planner { @planner } else { owner }
   expect caller.delete(ticket.path).status() == 204
   expect owner.post("{ticket.path}/proposal", `{"routes":{}}`).status() == 404
+  expect @send_renewal(ticket.solver, ticket.path, 30).status() == 404
   @outcomes.add(if is_by_planner { "ended" } else { "released" })
+}
+
+// Each solver sends the same key with all of its renewals, which mustn't matter.
+fn World.send_renewal(self, solver: Int, path: Str, minutes: Int) -> Reply {
+  renew(@solvers[solver].with_header("idempotency-key", "renewal"), path, minutes)
 }
 
 fn World.renew_hold(edit self, index: Int, minutes: Int) {
   var ticket = @tickets.remove(index)
-  expect renew(@solvers[(ticket.solver + 1) % names.size], ticket.path, minutes).status() == 404
-  reply = renew(@solvers[ticket.solver], ticket.path, minutes)
+  expect @send_renewal((ticket.solver + 1) % names.size, ticket.path, minutes).status() == 404
+  reply = @send_renewal(ticket.solver, ticket.path, minutes)
   if ticket.is_stale {
     expect reply.text_at("error") == "aircraft_changed"
     @outcomes.add("renewal_changed")
@@ -241,6 +247,7 @@ fn World.renew_hold(edit self, index: Int, minutes: Int) {
     @outcomes.add("renewal_held")
   } else {
     expect reply.is_time_near("held_until", 1m * minutes)
+    expect @solvers[ticket.solver].get(ticket.path).body == reply.body
     expect_routes(reply, ticket.aircraft)
     @outcomes.add(if ticket.minutes_left > 0 { "renewed" } else { "renewed_late" })
     ticket.minutes_left = minutes
