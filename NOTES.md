@@ -1,9 +1,7 @@
 # Notes
 
 ## Open questions
-- A solver may renew a lapsed hold, but by then another claim may hold some of its aircraft. Rules 6
-  and 14 forbid sharing them or taking them back, so that renewal gets 409 `aircraft_held`, as a
-  late proposal does. Is that the refusal you want?
+None.
 
 ## Rules that must always hold
 1. Every flight has exactly one aircraft. None is dropped, flown twice or altered.
@@ -27,6 +25,7 @@
 16. Only an admin can lower an admin, and at least one admin always remains.
 17. A token or password from before a password change never works after it, unless that password is
     chosen again. Even then, the earlier tokens stay ended.
+18. A renewal that gets 200 has really set the hold that it shows.
 
 ## Other rules
 - The service serves one airline. Every planner sees every schedule, and every solver may claim in
@@ -63,11 +62,10 @@
 - A claim stays open after its hold lapses, until it's used or released. A late proposal still
   counts, unless its aircraft have changed or another claim holds them.
 - A lapsed hold can be renewed on the same terms, and the solver's own later claim counts as
-  another. Once that claim lapses or is released, the renewal can be tried again.
+  another, so that too gets 409 `aircraft_held`. Once that claim lapses or is released, the renewal
+  can be tried again.
 - A renewal is first refused as `GET /claims/:id` would be, then for a malformed body, and then with
   `aircraft_held`.
-- A retried renewal gets its first reply, with that `held_until`, even if a later one has moved it.
-  As with any write, it gets 409 `already_done` instead if that reply was over 1 MiB.
 - A solver may have 50 claims open, each holding up to 8 aircraft for up to eight hours at a time,
   and may renew them without end. Making a solver a newcomer again releases theirs.
 - A planner or an admin may end anyone's claim, lapsed or not, just as if its solver had released
@@ -76,7 +74,7 @@
 - A lapsed claim whose aircraft have changed can't be used or renewed, but it's open, and listed,
   until it's released.
 - Once someone's role is lowered, a retry of an earlier write gets 409 `already_done`, and not its
-  first reply.
+  first reply. A renewal is judged afresh, as always.
 - If the clock goes back and revives a hold on aircraft that were claimed again, neither claim can
   be used or renewed until one is released or lapses.
 - A schedule can't be edited. To change its flights, prices or limits, upload another.

@@ -57,8 +57,7 @@ The roles are newcomer, solver, planner and admin, and each includes the ones be
 | `DELETE /claims/:id` | solver | Gives the aircraft back. A planner may end anyone's claim this way, lapsed or not |
 
 Members, schedules, changes and a schedule's claims come in pages: pass a reply's `next` as `?from=`
-until there's none. To retry a write safely, send an `idempotency-key` header. `GET /healthz` is a
-readiness check.
+until there's none. `GET /healthz` is a readiness check.
 
 A refusal has an `error` code and a `message`. A wrong `old_password` gets 403 `bad_password`, and a
 `new_password` that joining would refuse gets the same 400 `bad_password`. The ones below have `details` too.
@@ -70,6 +69,17 @@ A refusal has an `error` code and a `message`. A wrong `old_password` gets 403 `
 | 422 | a proposal | `unclaimed_aircraft`, `unclaimed_flight`, `flight_dropped`, `flight_repeated`, `no_saving` |
 | 409 | a proposal or a renewal | `aircraft_changed`, `aircraft_held` |
 | 409 | a claim | `nothing_to_claim`, `too_many_claims` |
+
+### Retries
+To retry a write safely, send an `idempotency-key` header.
+- **A retry shows how things stood at first.** A retried claim gets its first reply, even if that
+  claim has since been renewed, used or ended.
+- **It may get 409 `already_done` instead,** when the service is short of memory or the first reply
+  was over 1 MiB. The write was done, and isn't done again.
+- **To find your claim as it is now,** list your open ones with `GET /claims`, which gives each one's
+  `id`, `schedule`, `aircraft` and `held_until`, and read it with `GET /claims/:id`.
+- **A renewal ignores the header,** and uses up no key. Each one is judged afresh and counts from
+  now, so a 200 shows the hold that it has just set.
 
 ## For planners
 - **Names aren't verified.** Anyone may join under any free name, even an email address or one that
@@ -225,6 +235,8 @@ history, or removes more than 25 of its rows at once.
   its groups, holds, renewals, list of claims, limits, refusals, plan and history.
 - Which code and details a broken limit gets, and its place among the other refusals.
 - That crashes, disk faults, retries and races leave a merge or a renewal whole or absent.
+- That a renewal that gets 200 has set the hold that it shows, whatever key it's sent with, and that
+  3,000 of them leave room for other solvers' retries (test/renewals.stet).
 - That an ended claim stays ended, even after a crash or a disk fault, and that if it's ended just
   as its proposal arrives, only one of the two succeeds.
 - The largest schedule, on the built program, with four solvers at once, both with no limits and

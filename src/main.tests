@@ -103,14 +103,17 @@ fn World.expected_errors(self, ticket: Ticket, proposed: [UploadedAircraft]) -> 
   if model_total(ticket.aircraft) is some(now) and cost < now { [] } else { ["no_saving"] }
 }
 
-// A blind rearrangement is hardly ever an improvement, so now and then the solver looks for one.
+// A blind rearrangement is hardly ever an improvement, so now and then the solver looks for one, or
+// for a refusal that this run hasn't met.
 fn World.draw_proposal(self, ticket: Ticket, edit rng: Rng) -> List<UploadedAircraft> {
   var tries_left = if rng.chance(0.1) { 40 } else { 1 }
   loop {
     var proposed = copy ticket.aircraft
     rearrange(edit proposed, edit rng)
     tries_left -= 1
-    if tries_left == 0 or @expected_errors(ticket, proposed).is_empty() { return proposed }
+    if tries_left == 0 or not @expected_errors(ticket, proposed).any(code => @outcomes.has(code)) {
+      return proposed
+    }
   }
 }
 
@@ -327,13 +330,17 @@ test "the service agrees with the model about limits" (seed: Int) {
 
 test "long runs with limits agree with the model, and break every limit" {
   set_time_limit(5m)
-  var outcomes = Set<Text>()
-  for seed in 1..=8 { outcomes.add_all(play(seed, 200, has_limits: true)) }
-
-  for wanted in [
+  wanted: List<Text> = [
     "accepted", "airport_barred", "ends_late", "ends_unbalanced", "flight_pinned", "no_saving",
     "out_of_range", "type_not_allowed", "wrong_end",
-  ] {
-    expect outcomes.has(wanted)
+  ]
+
+  // Some limits are seldom broken, and the server's own random draws decide in which runs.
+  var outcomes = Set<Text>()
+  for seed in 1..=60 {
+    outcomes.add_all(play(seed, 200, has_limits: true))
+    if seed >= 8 and wanted.all(outcome => outcomes.has(outcome)) { break }
   }
+
+  for outcome in wanted { expect outcomes.has(outcome) }
 }

@@ -5,7 +5,7 @@ import tasks
 import server/scenarios { Reply, TestClient, anonymous, as_user, kill, start, wait }
 import ./roles { Role }
 import ./scenes {
-  admin, appoint, change_password, claimed_path, log_in, monday, sign_up, uploaded_path,
+  admin, appoint, change_password, claimed_path, log_in, monday, renew, sign_up, uploaded_path,
   with_server,
 }
 
@@ -171,6 +171,23 @@ test "a write with an earlier token does nothing, though it began before the cha
 
     expect changed.status() == 200 and late.status() == 401
     expect as_user("asha").with_login(changed).get("/schedules").int_at("schedules.size") == 0
+  })
+}
+
+test "a renewal with an earlier token does nothing, though it began before the change" {
+  with_server(() => {
+    ravi = appoint("ravi", "solver")
+    path = claimed_path(ravi, uploaded_path(admin(), monday()))
+    shown = ravi.get(path).body
+    (late, changed) = tasks.all(
+      () => renew(ravi.with_slow_body(2s), path, 480),
+      () => {
+        wait(1s)
+        change_password(ravi, "ravi password", another)
+      },
+    )
+
+    expect late.status() == 401 and as_user("ravi").with_login(changed).get(path).body == shown
   })
 }
 

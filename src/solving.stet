@@ -4,6 +4,7 @@ import json { Json }
 import random
 import time
 import server/http { Created, Reply, Request, Response }
+import server/rules
 import server/verbs { Verbs }
 import ./claiming
 import ./fleet { Tail }
@@ -132,7 +133,8 @@ fn show_claim(solver: Solver, request: Request, id: Str) -> ClaimView {
 data NewHold is Json { hold_minutes: HoldMinutes = default_hold_minutes }
 
 fn renew_hold(solver: Solver, request: Request, id: Str, wanted: http.Later<NewHold>) -> Response {
-  database.write(request, solver.caller, (state, tx) => {
+  // A stored reply could show a hold that has since gone, and a renewal is safe to repeat.
+  database.write(request, rules.caller(solver.caller).ignore_idempotency_key(), (state, tx) => {
     // Whatever would refuse `show_claim` comes first, even ahead of a malformed body.
     shown = view_claim(state, id, claiming.own_claim(state, tx.user_id, id))
     held_until = tx.now + 1m * wanted.read().hold_minutes
