@@ -1,4 +1,7 @@
-import ./samples { flight, flying }
+import tasks
+import ./calendar { Time }
+import ./fleet { Aircraft, AircraftType, Flight }
+import ./samples { a320, aircraft, at, flight, flying, march }
 
 // Aircraft that start at the same airport meet.
 fn starting_at(airports: [Str]) -> List<Candidate> {
@@ -68,4 +71,66 @@ test "of aircraft with equal records, those that won together are put together" 
   expect 260 <= times_chosen(candidates, [0, 1]) <= 350
   expect 130 <= times_chosen(candidates, [0, 3]) <= 205
   expect 10 <= times_chosen(candidates, [0, 2]) <= 50
+}
+
+test "aircraft that meet nobody don't change the others' chances, however promising they are" {
+  var candidates = starting_at(["DEL", "DEL", "BOM", "BOM", "BLR", "MAA", "CCU", "PAT"])
+  expect 450 <= times_chosen(candidates, [0]) <= 550
+
+  for pair in [[0, 1], [4, 5], [6, 7]] { add_history(edit candidates, pair, has_won: true) }
+  add_history(edit candidates, [2, 3], has_won: false)
+  expect 880 <= times_chosen(candidates, [0]) <= 950
+}
+
+// The ways in which an aircraft can come close to meeting others, and not do so.
+type Loner = own_airports | calls_in_turn | ends_with_others | spare | past_its_end
+
+// Each aircraft has 80 minutes to itself, in which it may be at DEL.
+fn loner(number: Int, kind: Loner) -> Route {
+  clock = Time { minute: at(0).minute + 80 * number }
+  var given = aircraft("VT-{number}", "A{number}", AircraftType {
+    ..a320(),
+    turnaround_minutes: 0,
+    max_nights_away: 62,
+  })
+
+  var stops = List.filled_by(9, leg => if leg % 2 == 0 { "A{number}" } else { "B{number}" })
+  match kind {
+    :own_airports => {}
+    :calls_in_turn => stops[3] = "DEL"
+    :ends_with_others => stops[8] = "BOM"
+    :spare => (given.starts_at, stops) = ("BOM", ["BOM"])
+    :past_its_end => (stops[8], given.ends_by) = ("DEL", Time { minute: clock.minute + 79 })
+  }
+
+  flights = List.filled_by(stops.size - 1, leg => Flight {
+    ..flight("F{number}-{leg}", stops[leg], stops[leg + 1], 0, 1),
+    departs: Time { minute: clock.minute + 10 * leg },
+    arrives: Time { minute: clock.minute + 10 * leg + 5 },
+  })
+
+  Route(given, flights, march(62))
+}
+
+// In a test, CPU time is counted in calls and loop passes, so it doesn't depend on the machine.
+test "the work of choosing goes by the number of flights, and not the pairs of aircraft" (
+  seed: Int,
+) {
+  set_time_limit(5m)
+  var rng = random.new(seed)
+  kinds = [Loner.all[rng.below(5)], Loner.all[rng.below(5)]]
+  var candidates = List.filled_by(998, number => Candidate {
+    route: loner(number + 2, kinds[rng.below(2)]),
+    record: TrackRecord {},
+  })
+
+  has_pair = rng.chance(0.5)
+  if has_pair { candidates.append(starting_at(["MAA", "MAA"])) }
+
+  group = tasks.isolated(limits: tasks.Limits { cpu: :total(30ms) }, () => {
+    var own_rng = random.new(seed)
+    choose(candidates, 8, edit own_rng)
+  })
+
+  if has_pair { expect group?.sorted() == [998, 999] } else { expect group is none }
 }
