@@ -52,6 +52,8 @@ None.
   least one has a flight still to come. Time before an aircraft is `ready` doesn't count, nor does
   time after the minute of its `ends_by`. No other limit affects groups. In a group, each aircraft
   meets at least one other, and all are linked.
+- Writes wait for one another, whichever schedule they're in. 16 solvers who keep claiming in one
+  schedule hold up the others' writes by less than two seconds, however few of its routes meet.
 - The service chooses the group. It's smaller than was asked for if no other free aircraft meets it.
 - An aircraft's chance of starting a group goes by (wins + 1) / (tries + 2). Its chance of joining
   one goes by that, and by the same figure for it beside each member. Every claim is a try. A win

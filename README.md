@@ -241,5 +241,7 @@ history, or removes more than 25 of its rows at once.
   as its proposal arrives, only one of the two succeeds.
 - The largest schedule, on the built program, with four solvers at once, both with no limits and
   with limits on everything.
+- That claims in the largest schedule are quick even if almost no routes meet, so that 16 solvers
+  asking there keep another schedule's renewals waiting less than two seconds (test/few_meet.stet).
 - That a schedule and a claim saved before there were limits still work (test/upgrade.stet).
 - Removing a history of ten million moves (slow/long_history.stet, which is run by hand).

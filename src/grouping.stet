@@ -1,6 +1,6 @@
 // Chooses a few aircraft whose routes meet, favouring those that have led to savings before.
 import random { Rng }
-import ./meeting { ever_meet, meet }
+import ./meeting { ever_meet, meet, those_that_meet }
 import ./route { Route }
 import ./track_record { TrackRecord }
 
@@ -27,7 +27,7 @@ spec fn meets_nobody(candidates: [Candidate], one: Int) -> Bool {
 }
 
 // The group is smaller than `size` if no other candidate meets it. This runs while other writers
-// wait, so it compares each pair of routes at most once.
+// wait, so it mustn't compare every pair of routes.
 pub fn choose(candidates: [Candidate], size: GroupSize, edit rng: Rng) -> List<Int>? {
   claim if result is some(group) { 2 <= group.size <= size and is_linked(candidates, group) }
   claim if result is none {
@@ -43,9 +43,20 @@ pub fn choose(candidates: [Candidate], size: GroupSize, edit rng: Rng) -> List<I
     untried.retain(one => one != first)
     group = grow(candidates, first, untried, size, edit rng)
     if group.size >= 2 { return group }
+
+    // That one meets nobody, so drop all who are like it. Each would only be drawn and passed over,
+    // so the others' chances stay the same, and the next draw finds a group.
+    partnered = with_partners(candidates)
+    untried.retain(one => partnered.has(one))
   }
 
   none
+}
+
+fn with_partners(candidates: [Candidate]) -> Set<Int> {
+  claim every one in 0..candidates.size { result.has(one) or meets_nobody(candidates, one) }
+
+  those_that_meet(candidates.map(candidate => candidate.route))
 }
 
 // Adds some of `others` to `first`, one at a time.
