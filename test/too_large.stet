@@ -1,5 +1,6 @@
 // An upload with too many flights has to be told so, right up to the largest body that's allowed.
 import json { Json }
+import tasks
 import web
 import ./built { Created, aircraft_json, flight_json, schedule_json }
 
@@ -15,6 +16,27 @@ fn upload_of(flights_each: Int) -> Text {
 
     aircraft_json("VT-{number}", "DEL", flights)
   }))
+}
+
+// As many of this flight as fit in 96 MiB, shared among the aircraft.
+fn filled_with(flight: Str, aircraft_count: Int) -> Text {
+  room =
+    (96 << 20) - schedule_json([]).size - aircraft_count * (aircraft_json("A", "A", []).size + 1)
+  flights = List.filled(room / aircraft_count / (flight.size + 1), copy flight)
+  schedule_json(List.filled(aircraft_count, aircraft_json("A", "A", flights)))
+}
+
+// Flights from the shortest to the longest, with the lists that take the most memory for their
+// size.
+fn kinds_of_flight() -> List<Text> {
+  shortest = `{"id":"A","from":"A","to":"B","departs":"2027-03-01T06:00:00Z","arrives":"2027-03-01T07:00:00Z","demand":0,"fare":0}`
+  var kinds: List<Text> = [shortest]
+  for (count, size) in [(1, 1), (5, 1), (8, 1), (8, 32)] {
+    allowed = json.encode(List.filled(count, "A".repeat(size)))
+    kinds.push(shortest.replace("}", ",\"allowed_types\":{allowed}}"))
+  }
+
+  kinds
 }
 
 fn expect_refusal(planner: web.Client, upload: Str, status: Int, words: Str) {
@@ -33,6 +55,18 @@ fn main() {
     upload = upload_of(flights_each)
     if upload.size >> 20 != mebibytes { panic("the upload isn't the size that this test needs") }
     expect_refusal(asha, upload, 422, "too_many_flights")
+  }
+
+  // Two at once have to fit in the server's gigabyte too.
+  for flight in kinds_of_flight() {
+    uploads = [filled_with(flight, 1), filled_with(flight, 1_000)]
+    _ = tasks.map_index(2, index => expect_refusal(asha, uploads[index], 422, "too_many_flights"))
+  }
+
+  // A malformed upload is refused as that, wherever the fault is and however many flights it has.
+  for flights_each in [51, 700] {
+    malformed = upload_of(flights_each).replace("F999-50X", "f999-50X")
+    expect_refusal(asha, malformed, 400, "aircraft[999].flights[50].id")
   }
 
   if not asha.get_json<Schedules>("/schedules").schedules.is_empty() {
