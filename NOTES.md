@@ -79,6 +79,8 @@ None.
   first reply. A renewal is judged afresh, as always.
 - If the clock goes back and revives a hold on aircraft that were claimed again, neither claim can
   be used or renewed until one is released or lapses.
+- A well-formed upload of up to 96 MiB with over 50,000 flights gets 422 `too_many_flights`, ahead
+  of any other 422. A malformed one gets 400, however many it has.
 - A schedule can't be edited. To change its flights, prices or limits, upload another.
 - A removed schedule is gone at once. If its history is long, that's cleared from the store in the
   background, even across a restart.

@@ -243,5 +243,7 @@ history, or removes more than 25 of its rows at once.
   with limits on everything.
 - That claims in the largest schedule are quick even if almost no routes meet, so that 16 solvers
   asking there keep another schedule's renewals waiting less than two seconds (test/few_meet.stet).
+- That a well-formed upload with too many flights gets `too_many_flights`, right up to 96 MiB
+  (test/too_large.stet).
 - That a schedule and a claim saved before there were limits still work (test/upgrade.stet).
 - Removing a history of ten million moves (slow/long_history.stet, which is run by hand).

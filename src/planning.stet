@@ -11,13 +11,13 @@ import ./fleet { Tail }
 import ./paging
 import ./roles { Planner }
 import ./state { Change, database, Move, State }
-import ./upload { Upload }
+import ./upload { Outline, Upload }
 import ./views { RouteView }
 
 pub fn add_routes(edit router: http.Router<Text>) {
   // The largest schedule takes 36 MB with every limit and the longest ids, and 63 MB if it's
-  // indented.
-  router.with(http.Options { max_body: 96 << 20, cpu: 5s }, group => {
+  // indented. The library needs three times a body's size to say where it has an unknown field.
+  router.with(http.Options { max_body: 96 << 20, memory: 384 << 20, cpu: 5s }, group => {
     group.write("POST /schedules", add_schedule)
     group.read("GET /schedules/:id", show_plan)
   })
@@ -32,7 +32,14 @@ pub fn add_routes(edit router: http.Router<Text>) {
 
 data Uploaded is Json { id: Text, cost: Int }
 
-fn add_schedule(planner: Planner, request: Request, given: Upload) -> Response {
+fn add_schedule(
+  planner: Planner,
+  request: Request,
+  outline: Outline,
+  whole: http.Later<Upload>,
+) -> Response {
+  outline.check_size()
+  given = whole.read()
   routes = request.compute(() => given.routes())
   database.write(request, planner, (state, tx) => {
     id = tx.new_id()

@@ -10,7 +10,7 @@ import ./state { ScheduleName }
 pub const max_aircraft = 1_000
 pub const max_flights = 50_000
 
-pub data UploadedAircraft {
+pub data UploadedAircraft<F = Flight> {
   tail: Tail,
   type_name: Code,
   starts_at: Airport,
@@ -18,15 +18,15 @@ pub data UploadedAircraft {
   nights_away: Nights = 0,
   ends_at: Airport? = none,
   ends_by: Time? = none,
-  flights: List<Flight>,
+  flights: List<F>,
 }
 
-pub UploadedAircraft is Json { type_name as "type" }
+pub UploadedAircraft<F: Json> is Json { type_name as "type" }
 
 pub type Types = List<AircraftType>
   where it.size <= max_aircraft, "can't have more than 1,000 types"
 
-pub type Fleet = List<UploadedAircraft>
+pub type Fleet<F = Flight> = List<UploadedAircraft<F>>
   where 1 <= it.size <= max_aircraft, "must have 1 to 1,000 aircraft"
 
 pub data Upload {
@@ -39,6 +39,39 @@ pub data Upload {
 }
 
 pub Upload is Json
+
+// A flight that was read, found to be well formed, and thrown away.
+pub data Discarded {}
+
+pub Discarded is StandIn {
+  fn stand_in(self) -> Flight { panic("a discarded flight is never written") }
+  fn from_stand_in(take _flight: Flight) -> Discarded? { Discarded {} }
+}
+
+// An Upload that doesn't keep its flights. The largest body can hold more of them than a request's
+// memory can, so it's read as this first. With the same fields, it's refused for the same faults.
+pub data Outline {
+  name: ScheduleName,
+  first_day: FirstDay,
+  days: Days,
+  types: Types,
+  aircraft: Fleet<Discarded>,
+  keep_ends: Bool = false,
+}
+
+pub Outline is Json
+
+pub fn Outline.check_size(self) {
+  claim succeeds == (@aircraft.sum(given => given.flights.size) <= 50_000)
+
+  check_flight_count(@aircraft.sum(given => given.flights.size))
+}
+
+fn check_flight_count(count: Int) {
+  if count > max_flights {
+    fail refuse(422, "too_many_flights", "A schedule can't have more than 50,000 flights.")
+  }
+}
 
 pub fn Upload.period(self) -> Period { Period { first_day: @first_day, days: @days } }
 
@@ -121,10 +154,7 @@ pub fn Upload.routes(self) -> List<Route> {
   claim if succeeds { has_no_overdue_start(result) }
 
   ids = flight_ids(@aircraft)
-  if ids.size > max_flights {
-    fail refuse(422, "too_many_flights", "A schedule can't have more than 50,000 flights.")
-  }
-
+  check_flight_count(ids.size)
   refuse_repeats(ids, "flight")
   refuse_repeats(@aircraft.map(given => given.tail), "aircraft")
   refuse_repeats(@types.map(model => model.name), "type")

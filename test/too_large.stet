@@ -69,6 +69,9 @@ fn main() {
     expect_refusal(asha, malformed, 400, "aircraft[999].flights[50].id")
   }
 
+  unknown = upload_of(700).replace(`"id":"F999-699XX"`, `"gate":1,"id":"F999-699XX"`)
+  expect_refusal(asha, unknown, 400, "unknown_name")
+
   if not asha.get_json<Schedules>("/schedules").schedules.is_empty() {
     panic("a refused upload was saved")
   }
