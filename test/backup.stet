@@ -1,5 +1,6 @@
 // Backs the data up and restores it, by running the very commands that README.md gives.
 import exec
+import io
 import json { Json }
 import web
 import ./built { Created }
@@ -19,6 +20,22 @@ fn follow(heading: Str) -> Bool {
   exec.run(exec.any_shell("sh", block.cut_text("```").0)).output_if_ok() is not none
 }
 
+fn data_files() -> List<(Text, List<u8>)> {
+  io.list_names("data").map(name => (name, io.read("data/{name}")))
+}
+
+// Wherever a backup is cut short, restoring it has to fail and leave the data as it was.
+fn restore_from_cut_copies() {
+  (whole, before) = (io.read("backup.tar.gz"), data_files())
+  for missing in 1..whole.size by 97 {
+    io.save("backup.tar.gz", whole[..whole.size - missing])
+    if follow("Restoring") { panic("a part of a backup was restored") }
+    if data_files() != before { panic("a restore that failed changed the data") }
+  }
+
+  io.save("backup.tar.gz", whole)
+}
+
 fn main() {
   var server = built.start()
   (asha, ravi) = (built.admin(), built.new_solver("ravi"))
@@ -33,6 +50,7 @@ fn main() {
   _ = asha.request("/schedules/{schedule}", web.Request { method: "DELETE" })
 
   built.stop(server)
+  restore_from_cut_copies()
   if not follow("Restoring") { panic("the restore failed") }
   server = built.start()
   if asha.get_json<Plan>("/schedules/{schedule}").cost != 2_735_000 {
