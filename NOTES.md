@@ -1,7 +1,9 @@
 # Notes
 
 ## Open questions
-None.
+- Restoring a backup takes the accounts back with it, so passwords and tokens that were ended since
+  work again, despite rule 17, and a lowered admin is an admin again. README.md has the operator
+  redo those changes. Is that enough, or should a restore end every token?
 
 ## Rules that must always hold
 1. Every flight has exactly one aircraft. None is dropped, flown twice or altered.
@@ -87,6 +89,7 @@ None.
 - A flight departs on one of the schedule's days, in Indian time, and lasts at most a day. Its id is
   unique in the schedule, so a daily flight needs one for each day.
 - Until an aircraft is `ready`, it's parked at `starts_at`, and is maintained if that's a base.
+- The data folder may only be copied or replaced after a clean stop. Nothing enforces that.
 - Ids of flights, aircraft, types and airports are 1 to 32 capital letters, digits, - or _. No
   single price is over one crore.
 - A schedule's own times are shown in Indian time. The service's, such as `held_until`, are in UTC.

@@ -57,7 +57,8 @@ The roles are newcomer, solver, planner and admin, and each includes the ones be
 | `DELETE /claims/:id` | solver | Gives the aircraft back. A planner may end anyone's claim this way, lapsed or not |
 
 Members, schedules, changes and a schedule's claims come in pages: pass a reply's `next` as `?from=`
-until there's none. `GET /healthz` is a readiness check.
+until there's none. `GET /healthz` is a readiness check, which doesn't show whether writes can be
+saved.
 
 A refusal has an `error` code and a `message`. A wrong `old_password` gets 403 `bad_password`, and a
 `new_password` that joining would refuse gets the same 400 `bad_password`. The ones below have `details` too.
@@ -76,8 +77,8 @@ To retry a write safely, send an `idempotency-key` header.
   claim has since been renewed, used or ended.
 - **It may get 409 `already_done` instead,** when the service is short of memory or the first reply
   was over 1 MiB. The write was done, and isn't done again.
-- **To find your claim as it is now,** list your open ones with `GET /claims`, which gives each one's
-  `id`, `schedule`, `aircraft` and `held_until`, and read it with `GET /claims/:id`.
+- **To find your claim as it is now,** list your open ones with `GET /claims`, which gives each
+  one's `id`, `schedule`, `aircraft` and `held_until`, and read it with `GET /claims/:id`.
 - **A renewal ignores the header,** and uses up no key. Each one is judged afresh and counts from
   now, so a 200 shows the hold that it has just set.
 
@@ -106,6 +107,45 @@ Any admin can shut out another, by making them a newcomer. If you have no admin 
 
 The name has to be one that no account has. An `ADMIN_NAME` that's taken changes nothing, so no
 restart gives anyone back a role or a password.
+
+### Copying the data
+**Stop the service cleanly before you copy or replace its data folder.** Send it SIGTERM or press
+Ctrl-C, wait until it has exited with status 0, and see that nothing starts it again meanwhile.
+Otherwise you risk these:
+- A copy taken while it runs, or after a crash, may lack writes. If that copy is also cut short, the
+  service can't tell, and starts with only some of the schedules.
+- If the folder is replaced while it runs, a write that got 201 can be lost, and later writes get
+  503 until a restart.
+
+**`GET /healthz` doesn't show whether writes can be saved.** It says 200 even then, so watch for
+writes that get 503 or 507 too.
+
+The commands below are for data/. If you set `DATA`, put that folder in its place.
+
+### Backing up
+1. Stop the service cleanly. If it crashed or was killed, start it and stop it again.
+2. Run this. It replaces an earlier backup.tar.gz only once the new one is whole.
+   ```sh
+   (umask 077 && tar -czf backup.part -C data .) && sync && mv backup.part backup.tar.gz
+   ```
+3. Start the service, and copy backup.tar.gz to another machine. Keep it private, since it has every
+   schedule, and the hashes of members' passwords.
+
+### Restoring
+1. Stop the service cleanly, if it's running.
+2. Run this beside backup.tar.gz. If the backup is damaged or cut short, it fails and leaves data/
+   alone. Otherwise it keeps what was there in a folder named replaced.*.
+   ```sh
+   gzip -t backup.tar.gz &&
+     restored=$(mktemp -d restored.XXXXXX) && tar -xzf backup.tar.gz -C "$restored" &&
+     { [ ! -e data ] || mv data "$(mktemp -d replaced.XXXXXX)"; } &&
+     mv "$restored" data && sync
+   ```
+3. Start the service on a `PORT` that only you can reach, and check `GET /schedules`.
+4. **Everything since the backup is undone, accounts too.** An admin who was lowered since is an
+   admin again, and a password or a token that was ended since works again. Lower those roles again,
+   and have those members change their passwords again, or make them newcomers until they have.
+5. Start the service as usual.
 
 ## A schedule
 [examples/monday.json](examples/monday.json) is a whole one. It may have up to 62 days, 1,000
@@ -245,5 +285,7 @@ history, or removes more than 25 of its rows at once.
   asking there keep another schedule's renewals waiting less than two seconds (test/few_meet.stet).
 - That a well-formed upload with too many flights gets `too_many_flights`, right up to 96 MiB
   (test/too_large.stet).
+- That the commands for backing up and restoring work, and refuse a backup that's cut short
+  (test/backup.stet).
 - That a schedule and a claim saved before there were limits still work (test/upgrade.stet).
 - Removing a history of ten million moves (slow/long_history.stet, which is run by hand).
