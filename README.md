@@ -60,8 +60,10 @@ Members, schedules, changes and a schedule's claims come in pages: pass a reply'
 until there's none. `GET /healthz` is a readiness check, which doesn't show whether writes can be
 saved.
 
-A refusal has an `error` code and a `message`. A wrong `old_password` gets 403 `bad_password`, and a
-`new_password` that joining would refuse gets the same 400 `bad_password`. The ones below have `details` too.
+A wrong `old_password` gets 403 `bad_password`, and a `new_password` that joining would refuse gets
+the same 400 `bad_password`. Neither changes anything.
+
+A refusal has an `error` code and a `message`. The ones below have `details` too.
 
 | Status | Refusing | Codes |
 |-|-|-|

@@ -70,6 +70,7 @@ test "those who haven't been admitted can't tell that a schedule exists" {
     )
     for outsider in outsiders {
       _ = outsider.post("/claims/{claimed.text_at("id")}/proposal", swap)
+      _ = change_password(outsider, "a wrong password", "a new password")
     }
   })
 }
@@ -89,6 +90,7 @@ test "a solver can't tell which of the others saved money, or holds a claim" {
       () => improve_and_claim(ravi, schedule),
       () => improve_and_claim(uday, schedule),
     )
+    _ = change_password(zoya, "a wrong password", "a new password")
   })
 }
 
