@@ -255,7 +255,7 @@ pub State is saved_state.Stored {
       proved require invariants.pins_are_kept(before, after)
       proved require invariants.ends_are_kept(before, after)
 
-      // Rule 14.
+      // Rule 9, for a renewal.
       proved require invariants.renewals_change_nothing_else(before, after)
     }
 
