@@ -4,7 +4,7 @@ import server/request_search
 import server/scenarios { Reply, TestClient, anonymous, as_user }
 import server/two_worlds
 import ./scenes {
-  admin, appoint, change_password, claimed_path, log_in, monday, path_of, renew, sign_up, swap,
+  admin, appoint, change_password, claim_in, log_in, monday, path_of, renew, sign_up, swap,
   uploaded_path, with_server,
 }
 
@@ -26,9 +26,9 @@ fn set_up_solver(name: Str) -> Customer {
   solver = as_user(name).with_login(change_password(appoint(name, "solver"), password, password))
   (spare, newcomer) = (log_in(name), sign_up("{name}new"))
   (first, second) = (uploaded_path(planner, monday()), uploaded_path(planner, with_limits()))
-  held = solver.post("{first}/claims", `{"size":2,"hold_minutes":60}`)
+  held = claim_in(solver, first, size: 2, minutes: 60)
   expect held.status() == 201 and renew(solver, path_of(held), 60).status() == 200
-  expect solver.post("{claimed_path(solver, second)}/proposal", swap).status() == 201
+  expect solver.post("{path_of(claim_in(solver, second))}/proposal", swap).status() == 201
   Customer {
     people: [solver],
     staff: [planner],
@@ -69,7 +69,7 @@ test "those who haven't been admitted can't tell that a schedule exists" {
       () => improve_and_claim(planner, uploaded_path(planner, monday())),
     )
     for outsider in outsiders {
-      _ = outsider.post("/claims/{claimed.text_at("id")}/proposal", swap)
+      _ = outsider.post("{path_of(claimed)}/proposal", swap)
       _ = change_password(outsider, "a wrong password", "a new password")
     }
   })
@@ -95,6 +95,6 @@ test "a solver can't tell which of the others saved money, or holds a claim" {
 }
 
 fn improve_and_claim(solver: TestClient, schedule: Str) -> Reply {
-  expect solver.post("{claimed_path(solver, schedule)}/proposal", swap).status() == 201
-  solver.post("{schedule}/claims", `{}`)
+  expect solver.post("{path_of(claim_in(solver, schedule))}/proposal", swap).status() == 201
+  claim_in(solver, schedule)
 }

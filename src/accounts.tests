@@ -3,7 +3,7 @@ import random
 import tasks
 import server/scenarios { TestClient, start, wait }
 import ./scenes {
-  admin, appoint, claim_pair, give_role, monday, monday_cost, sign_up, tails_in, uploaded_path,
+  admin, appoint, claim_in, give_role, monday, monday_cost, sign_up, tails_in, uploaded_path,
   with_server,
 }
 
@@ -55,10 +55,10 @@ test "someone who joined under an email address can be admitted and dismissed" {
 test "a retry gets its first reply, though its solver has been promoted since" {
   with_server(() => {
     ravi = appoint("ravi", "solver").with_header("idempotency-key", "first claim")
-    claims = "{uploaded_path(admin(), monday())}/claims"
-    first = ravi.post(claims, `{}`)
+    schedule = uploaded_path(admin(), monday())
+    first = claim_in(ravi, schedule)
     expect give_role(admin(), "ravi", "planner").status() == 200
-    retry = ravi.post(claims, `{}`)
+    retry = claim_in(ravi, schedule)
     expect retry.status() == 201 and retry.body == first.body
   })
 }
@@ -67,14 +67,14 @@ test "only losing a role withholds earlier replies, even once it's given back" {
   (before, after) = (each(Role.solver, Role.planner), each(Role.all))
   with_server(() => {
     ravi = appoint("ravi", before.name).with_header("idempotency-key", "first claim")
-    claims = "{uploaded_path(admin(), monday())}/claims"
-    first = ravi.post(claims, `{}`)
+    schedule = uploaded_path(admin(), monday())
+    first = claim_in(ravi, schedule)
     expect give_role(admin(), "ravi", after.name).status() == 200
     if after.rank < before.rank {
       expect give_role(admin(), "ravi", before.name).status() == 200
-      expect ravi.post(claims, `{}`).text_at("error") == "already_done"
+      expect claim_in(ravi, schedule).text_at("error") == "already_done"
     } else {
-      expect ravi.post(claims, `{}`).body == first.body
+      expect claim_in(ravi, schedule).body == first.body
     }
   })
 }
@@ -84,7 +84,7 @@ test "an admin lowers another, who loses their claims and their access" {
     (asha, dev) = (admin(), appoint("dev", "admin"))
     (priya, _) = (appoint("priya", "planner"), appoint("pia", "planner"))
     schedule = uploaded_path(asha, monday())
-    expect tails_in(claim_pair(dev, schedule)) == ["VT-AAA", "VT-BBB"]
+    expect tails_in(claim_in(dev, schedule, size: 2)) == ["VT-AAA", "VT-BBB"]
     for (giver, name) in [(priya, "dev"), (priya, "pia"), (dev, "dev")] {
       refusal = give_role(giver, name, "newcomer")
       expect refusal.status() == 403 and refusal.text_at("error") == "outranked"

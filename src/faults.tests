@@ -2,8 +2,8 @@
 import tasks
 import server/scenarios { Reply, TestClient, move_clock, stored_rows }
 import ./scenes {
-  admin, appoint, claim_pair, claimed_path, holders_in, monday, monday_cost, renew, swap,
-  swap_saving, uploaded_path, with_server,
+  admin, appoint, claim_in, holders_in, monday, monday_cost, path_of, renew, swap, swap_saving,
+  uploaded_path, with_server,
 }
 
 with scenarios
@@ -17,7 +17,7 @@ test "whatever fails, a merge is whole or absent, and a retry doesn't repeat it"
   with_server(() => {
     (planner, ravi) = (admin(), appoint("ravi", "solver"))
     schedule = uploaded_path(planner, monday())
-    path = claimed_path(ravi, schedule)
+    path = path_of(claim_in(ravi, schedule))
     replies = simulate(() => tasks.map_index(2, _ => propose_swap(ravi, path)))
 
     merges = planner.get("{schedule}/changes").int_at("changes.size")
@@ -46,7 +46,7 @@ test "a proposal that races its schedule's removal leaves nothing behind" {
   with_server(() => {
     (planner, ravi) = (admin(), appoint("ravi", "solver"))
     schedule = uploaded_path(planner, monday())
-    path = claimed_path(ravi, schedule)
+    path = path_of(claim_in(ravi, schedule))
     (proposed, removed) = simulate(
       only: [],
       () => tasks.all(() => propose_swap(ravi, path), () => planner.delete(schedule)),
@@ -60,7 +60,7 @@ test "if a planner ends a claim as its proposal arrives, just one of them succee
   with_server(() => {
     (priya, ravi) = (appoint("priya", "planner"), appoint("ravi", "solver"))
     schedule = uploaded_path(priya, monday())
-    path = claimed_path(ravi, schedule)
+    path = path_of(claim_in(ravi, schedule))
     (proposed, ended) =
       simulate(only: [], () => tasks.all(() => propose_swap(ravi, path), () => priya.delete(path)))
     expect (proposed.status(), ended.status()) is (201, 404) | (404, 204)
@@ -77,7 +77,7 @@ test "whatever fails, a claim is either ended for good, or still listed and usab
   with_server(() => {
     (planner, ravi) = (admin(), appoint("ravi", "solver"))
     schedule = uploaded_path(planner, monday())
-    path = claimed_path(ravi, schedule)
+    path = path_of(claim_in(ravi, schedule))
     reply = simulate(() => planner.delete(path))
 
     is_ended = planner.get("{schedule}/claims").int_at("claims.size") == 0
@@ -91,7 +91,7 @@ test "whatever fails, a claim keeps its old hold or has the renewed one" {
   with_server(() => {
     (planner, ravi) = (admin(), appoint("ravi", "solver"))
     schedule = uploaded_path(planner, monday())
-    path = claimed_path(ravi, schedule)
+    path = path_of(claim_in(ravi, schedule))
     before = ravi.get(path)
     reply = simulate(() => renew(ravi, path, 480))
 
@@ -99,7 +99,7 @@ test "whatever fails, a claim keeps its old hold or has the renewed one" {
     is_renewed = shown.text_at("held_until") != before.text_at("held_until")
     if reply.end is :status(200) { expect is_renewed and shown.body == reply.body }
     move_clock(1h)
-    expect claim_pair(planner, schedule).status() == if is_renewed { 409 } else { 201 }
+    expect claim_in(planner, schedule, size: 2).status() == if is_renewed { 409 } else { 201 }
   })
 }
 
@@ -107,15 +107,15 @@ test "if two lapsed holds are renewed as a new claim arrives, just one gets the 
   with_server(() => {
     (asha, ravi, uday) = (admin(), appoint("ravi", "solver"), appoint("uday", "solver"))
     schedule = uploaded_path(asha, monday())
-    first = claimed_path(ravi, schedule)
+    first = path_of(claim_in(ravi, schedule))
     move_clock(1h)
-    second = claimed_path(uday, schedule)
+    second = path_of(claim_in(uday, schedule))
     move_clock(1h)
 
     statuses = simulate(only: [], () => tasks.map_index(3, index => match index {
       0 => renew(ravi, first, 60).status()
       1 => renew(uday, second, 60).status()
-      else => claim_pair(asha, schedule).status()
+      else => claim_in(asha, schedule, size: 2).status()
     }))
 
     holders = holders_in(asha.get("{schedule}/claims")).filter(((_, is_holding)) => is_holding)
@@ -132,9 +132,9 @@ test "if a lapsed hold is renewed as another's late proposal arrives, just one s
   with_server(() => {
     (ravi, uday) = (appoint("ravi", "solver"), appoint("uday", "solver"))
     schedule = uploaded_path(admin(), monday())
-    first = claimed_path(ravi, schedule)
+    first = path_of(claim_in(ravi, schedule))
     move_clock(1h)
-    second = claimed_path(uday, schedule)
+    second = path_of(claim_in(uday, schedule))
     move_clock(1h)
 
     (renewed, proposed) = simulate(
@@ -149,7 +149,7 @@ test "a renewal doesn't bring back a claim that a planner ends at the same time"
   with_server(() => {
     (priya, ravi) = (appoint("priya", "planner"), appoint("ravi", "solver"))
     schedule = uploaded_path(priya, monday())
-    path = claimed_path(ravi, schedule)
+    path = path_of(claim_in(ravi, schedule))
     (renewed, ended) =
       simulate(only: [], () => tasks.all(() => renew(ravi, path, 60), () => priya.delete(path)))
     expect renewed.status() is 200 | 404 and ended.status() == 204
@@ -161,9 +161,9 @@ test "if the clock goes back and revives a hold, neither claim overrides the oth
   with_server(() => {
     (ravi, uday) = (appoint("ravi", "solver"), appoint("uday", "solver"))
     schedule = uploaded_path(admin(), monday())
-    first = claimed_path(ravi, schedule)
+    first = path_of(claim_in(ravi, schedule))
     move_clock(1h)
-    second = claimed_path(uday, schedule)
+    second = path_of(claim_in(uday, schedule))
     move_clock(-1h)
 
     expect propose_swap(ravi, first).text_at("error") == "aircraft_held"

@@ -2,7 +2,9 @@
 import json
 import server/scenarios { Reply, TestClient, kill, move_clock, start }
 import ./samples { at }
-import ./scenes { admin, monday, monday_cost, swap, tails_in, uploaded_path, with_server }
+import ./scenes {
+  admin, claim_in, monday, monday_cost, path_of, swap, tails_in, uploaded_path, with_server,
+}
 import ./upload { Upload, UploadedAircraft }
 
 with scenarios
@@ -50,18 +52,13 @@ fn outcome(reply: Reply) -> Text {
 
 fn submit(planner: TestClient, schedule: Str) -> Reply { planner.post("/schedules", schedule) }
 
-// Returns the new claim's path.
-fn claim_all(solver: TestClient, schedule_path: Str) -> Text {
-  "/claims/{solver.post("{schedule_path}/claims", `{"size":8}`).text_at("id")}"
-}
-
 fn propose(solver: TestClient, claim_path: Str, routes: Str) -> Text {
   outcome(solver.post("{claim_path}/proposal", routes))
 }
 
 // The outcome of a proposal on a fresh upload.
 fn try_on(planner: TestClient, schedule: Str, routes: Str) -> Text {
-  propose(planner, claim_all(planner, uploaded_path(planner, schedule)), routes)
+  propose(planner, path_of(claim_in(planner, uploaded_path(planner, schedule), size: 8)), routes)
 }
 
 // Where a plan or a claim has this aircraft's route.
@@ -76,7 +73,7 @@ test "a type flies no flight from or to an airport that it's barred from" {
   with_server(() => {
     asha = admin()
     schedule = uploaded_path(asha, limited(monday(), "A320", `"barred_airports": ["PAT"]`))
-    (plan, path) = (asha.get(schedule), claim_all(asha, schedule))
+    (plan, path) = (asha.get(schedule), path_of(claim_in(asha, schedule, size: 8)))
     expect plan.int_at("cost") == monday_cost
     for shown in [plan, asha.get(path)] {
       expect shown.json_at("{route_in(shown, "VT-AAA")}.aircraft.type.barred_airports") == `["PAT"]`
@@ -116,7 +113,7 @@ test "a flight is flown only by the types that it allows, and takes its list wit
       == "type_not_allowed aircraft=VT-BBB flight=XY101"
 
     schedule = uploaded_path(asha, limited(monday(), "XY101", `"allowed_types": ["A320", "A321"]`))
-    expect propose(asha, claim_all(asha, schedule), swap) == "saves 390000"
+    expect propose(asha, path_of(claim_in(asha, schedule, size: 8)), swap) == "saves 390000"
     plan = asha.get(schedule)
     moved = "{route_in(plan, "VT-BBB")}.flights.0"
     expect plan.text_at("{moved}.id") == "XY101"
@@ -145,13 +142,13 @@ test "a pinned flight stays on its aircraft, through other changes and a restart
   with_server(() => {
     asha = admin()
     schedule = uploaded_path(asha, limited(wider(), "XY203", `"pinned": true`))
-    first = claim_all(asha, schedule)
+    first = path_of(claim_in(asha, schedule, size: 8))
     expect propose(asha, first, trade) == "flight_pinned flight=XY203 aircraft=VT-BBB"
     expect asha.post("{first}/proposal", swap).body == `{"change":1,"saving":390000}`
     kill()
     start([])
 
-    second = claim_all(asha, schedule)
+    second = path_of(claim_in(asha, schedule, size: 8))
     for shown in [asha.get(schedule), asha.get(second)] {
       pinned = "{route_in(shown, "VT-BBB")}.flights.2"
       expect shown.text_at("{pinned}.id") == "XY203" and shown.json_at("{pinned}.pinned") == "true"
@@ -165,7 +162,7 @@ test "an aircraft ends at its `ends_at`, even with no flights" {
   with_server(() => {
     asha = admin()
     schedule = uploaded_path(asha, limited(wider(), "VT-DDD", `"ends_at": "GOI"`))
-    path = claim_all(asha, schedule)
+    path = path_of(claim_in(asha, schedule, size: 8))
     for shown in [asha.get(schedule), asha.get(path)] {
       expect shown.text_at("{route_in(shown, "VT-DDD")}.aircraft.ends_at") == "GOI"
     }
@@ -183,7 +180,7 @@ test "an aircraft lands for the last time by its `ends_by`" {
   with_server(() => {
     asha = admin()
     schedule = uploaded_path(asha, limited(wider(), "VT-AAA", ends_by("17:29")))
-    path = claim_all(asha, schedule)
+    path = path_of(claim_in(asha, schedule, size: 8))
     for shown in [asha.get(schedule), asha.get(path)] {
       expect shown.text_at("{route_in(shown, "VT-AAA")}.aircraft.ends_by")
         == "2027-03-01T17:29:00+05:30"
@@ -221,10 +218,11 @@ fn with_spare(ready: Int, latest: Int) -> Text {
 test "an aircraft isn't grouped with one that only comes after its `ends_by`" {
   with_server(() => {
     asha = admin()
-    refused = asha.post("{uploaded_path(asha, with_spare(0, 759))}/claims", `{"size":8}`)
+    refused = claim_in(asha, uploaded_path(asha, with_spare(0, 759)), size: 8)
     expect refused.status() == 409 and refused.text_at("error") == "nothing_to_claim"
-    expect tails_in(asha.get(claim_all(asha, uploaded_path(asha, with_spare(0, 800)))))
-      == ["VT-AAA", "VT-EEE"]
+    expect tails_in(
+      asha.get(path_of(claim_in(asha, uploaded_path(asha, with_spare(0, 800)), size: 8)))
+    ) == ["VT-AAA", "VT-EEE"]
     expect submit(asha, with_spare(800, 800)).status() == 201
     expect outcome(submit(asha, with_spare(801, 800))) == "ends_late aircraft=VT-EEE"
   })
@@ -238,7 +236,7 @@ test "with `keep_ends`, only aircraft of one type trade places" {
   with_server(() => {
     asha = admin()
     schedule = uploaded_path(asha, keeping_ends(wider()))
-    path = claim_all(asha, schedule)
+    path = path_of(claim_in(asha, schedule, size: 8))
     for shown in [asha.get(schedule), asha.get(path)] {
       expect shown.json_at("keep_ends") == "true"
     }
@@ -267,11 +265,11 @@ test "a broken limit is reported ahead of `no_saving`, and after a 409" {
       (keeping_ends(dearer), "ends_unbalanced"),
     ] {
       schedule = uploaded_path(asha, given)
-      late = claim_all(asha, schedule)
+      late = path_of(claim_in(asha, schedule, size: 8))
       expect propose(asha, late, trade).starts_with(code)
 
       move_clock(31m)
-      newer = claim_all(asha, schedule)
+      newer = path_of(claim_in(asha, schedule, size: 8))
       expect asha.post("{late}/proposal", trade).text_at("error") == "aircraft_held"
       expect propose(asha, newer, swap) == "saves 390000"
       expect asha.post("{late}/proposal", trade).text_at("error") == "aircraft_changed"

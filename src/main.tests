@@ -5,7 +5,9 @@ import server/scenarios { Reply, TestClient, kill, move_clock, start }
 import ./model {
   add_limits, model_breaches, model_is_linked, model_meet, model_total, random_schedule, rearrange,
 }
-import ./scenes { appoint, renew, tails_in, uploaded_path, with_server }
+import ./scenes {
+  appoint, claim_in, path_of, paths_in, renew, tails_in, uploaded_path, with_server,
+}
 import ./upload { Upload, UploadedAircraft }
 
 with scenarios
@@ -53,8 +55,7 @@ fn ids_of(fleet: [UploadedAircraft]) -> List<Text> {
 }
 
 fn World.take_claim(edit self, solver: Int, size: Int, minutes: Int) {
-  wanted = json.object().put("size", size).put("hold_minutes", minutes).finish()
-  reply = @solvers[solver].post("{@schedule}/claims", wanted)
+  reply = claim_in(@solvers[solver], @schedule, size, minutes)
   free = @plan.filter(each => not @is_held(each.tail))
   if not free.any(a => free.any(b => model_meet(a, b))) {
     expect reply.text_at("error") == "nothing_to_claim"
@@ -72,8 +73,7 @@ fn World.take_claim(edit self, solver: Int, size: Int, minutes: Int) {
 
   expect reply.int_at("cost") == model_total(aircraft)
   expect_routes(reply, aircraft)
-  path = "/claims/{reply.text_at("id")}"
-  @tickets.push(Ticket { path, solver, aircraft, minutes_left: minutes })
+  @tickets.push(Ticket { path: path_of(reply), solver, aircraft, minutes_left: minutes })
 }
 
 // A claim or a plan shows just these aircraft, with these flights.
@@ -214,11 +214,8 @@ fn World.compare(self) {
   expect plan.int_at("uploaded_cost") - @history.sum(entry => entry.saving) == plan.int_at("cost")
 
   for index, solver in @solvers {
-    open = solver.get("/claims")
-    expect List.filled_by(
-      open.int_at("claims.size"),
-      i => "/claims/{open.text_at("claims.{i}.id")}",
-    ) == @tickets.filter(ticket => ticket.solver == index).map(ticket => ticket.path)
+    expect paths_in(solver.get("/claims"))
+      == @tickets.filter(ticket => ticket.solver == index).map(ticket => ticket.path)
   }
 }
 

@@ -1,7 +1,8 @@
 import tasks
 import server/scenarios { move_clock, wait }
 import ./scenes {
-  admin, appoint, claimed_path, monday, monday_cost, swap, swap_saving, uploaded_path, with_server,
+  admin, appoint, claim_in, monday, monday_cost, path_of, swap, swap_saving, uploaded_path,
+  with_server,
 }
 
 with scenarios
@@ -9,7 +10,7 @@ with scenarios
 test "an improvement is merged into the plan, and ends its claim" {
   with_server(() => {
     (schedule, ravi) = (uploaded_path(admin(), monday()), appoint("ravi", "solver"))
-    path = claimed_path(ravi, schedule)
+    path = path_of(claim_in(ravi, schedule))
     expect appoint("uday", "solver").post("{path}/proposal", swap).status() == 404
     accepted = ravi.post("{path}/proposal", swap)
     expect accepted.status() == 201 and accepted.body == `{"change":1,"saving":390000}`
@@ -19,14 +20,14 @@ test "an improvement is merged into the plan, and ends its claim" {
     expect plan.int_at("uploaded_cost") == monday_cost
     expect plan.text_at("routes.0.flights.0.id") == "XY201"
     expect ravi.post("{path}/proposal", swap).status() == 404
-    expect ravi.post("{schedule}/claims", `{}`).status() == 201
+    expect claim_in(ravi, schedule).status() == 201
   })
 }
 
 test "a refused proposal changes nothing, and can be mended" {
   with_server(() => {
     (schedule, ravi) = (uploaded_path(admin(), monday()), appoint("ravi", "solver"))
-    (before, path) = (admin().get(schedule).body, claimed_path(ravi, schedule))
+    (before, path) = (admin().get(schedule).body, path_of(claim_in(ravi, schedule)))
     for (routes, code) in [
       (`"VT-AAA":["XY101"]`, "flight_dropped"),
       (`"VT-CCC":[]`, "unclaimed_aircraft"),
@@ -41,7 +42,7 @@ test "a refused proposal changes nothing, and can be mended" {
 
     expect ravi.post("{path}/proposal", swap.replace("}}", `},"saving":9000000}`)).status() == 400
     expect admin().get(schedule).body == before
-    expect admin().post("{schedule}/claims", `{}`).text_at("error") == "nothing_to_claim"
+    expect claim_in(admin(), schedule).text_at("error") == "nothing_to_claim"
     expect ravi.post("{path}/proposal", swap).status() == 201
   })
 }
@@ -49,9 +50,9 @@ test "a refused proposal changes nothing, and can be mended" {
 test "a proposal that costs more is refused, with both prices" {
   with_server(() => {
     (schedule, ravi) = (uploaded_path(admin(), monday()), appoint("ravi", "solver"))
-    expect ravi.post("{claimed_path(ravi, schedule)}/proposal", swap).status() == 201
+    expect ravi.post("{path_of(claim_in(ravi, schedule))}/proposal", swap).status() == 201
     undo = `{"routes":{"VT-AAA":["XY101","XY102"],"VT-BBB":["XY201","XY202","XY203"]}}`
-    expect ravi.post("{claimed_path(ravi, schedule)}/proposal", undo).json_at("details")
+    expect ravi.post("{path_of(claim_in(ravi, schedule))}/proposal", undo).json_at("details")
       == `{"proposed_cost":"2635000","current_cost":"2245000"}`
   })
 }
@@ -60,9 +61,9 @@ test "a proposal is refused if an aircraft has changed since its claim" {
   with_server(() => {
     (ravi, uday) = (appoint("ravi", "solver"), appoint("uday", "solver"))
     schedule = uploaded_path(admin(), monday())
-    late = claimed_path(ravi, schedule)
+    late = path_of(claim_in(ravi, schedule))
     wait(31m)
-    expect uday.post("{claimed_path(uday, schedule)}/proposal", swap).status() == 201
+    expect uday.post("{path_of(claim_in(uday, schedule))}/proposal", swap).status() == 201
 
     refused = ravi.post("{late}/proposal", swap)
     expect refused.status() == 409 and refused.text_at("error") == "aircraft_changed"
@@ -75,9 +76,9 @@ test "a late proposal counts, but not while someone else holds its aircraft" {
   with_server(() => {
     (ravi, uday) = (appoint("ravi", "solver"), appoint("uday", "solver"))
     schedule = uploaded_path(admin(), monday())
-    late = claimed_path(ravi, schedule)
+    late = path_of(claim_in(ravi, schedule))
     wait(31m)
-    newer = claimed_path(uday, schedule)
+    newer = path_of(claim_in(uday, schedule))
     expect ravi.post("{late}/proposal", swap).text_at("error") == "aircraft_held"
     expect uday.delete(newer).status() == 204
     expect ravi.post("{late}/proposal", swap).status() == 201
@@ -90,7 +91,7 @@ test "of two late proposals that arrive together, only one is merged" {
     schedule = uploaded_path(admin(), monday())
     var paths = List<Text>()
     for solver in solvers {
-      paths.push(claimed_path(solver, schedule))
+      paths.push(path_of(claim_in(solver, schedule)))
       move_clock(1h)
     }
 

@@ -2,8 +2,8 @@
 import json
 import server/scenarios { Reply, TestClient, anonymous, kill, start, wait }
 import ./scenes {
-  admin, appoint, claim_pair, claimed_path, give_role, holders_in, hub, monday, monday_cost,
-  path_of, paths_in, sign_up, swap, tails_in, uploaded_path, with_server,
+  admin, appoint, claim_in, give_role, holders_in, hub, monday, monday_cost, path_of, paths_in,
+  sign_up, swap, tails_in, uploaded_path, with_server,
 }
 
 with scenarios
@@ -21,7 +21,7 @@ test "a planner or an admin sees who holds which aircraft" {
     schedule = uploaded_path(priya, monday())
     expect priya.get("{schedule}/claims").body == no_claims
 
-    given = claim_pair(ravi, schedule, minutes: 480)
+    given = claim_in(ravi, schedule, size: 2, minutes: 480)
     tails = json.decode<List<Text>>(ravi.get("/claims").json_at("claims.0.aircraft"))
     expect tails.sorted() == ["VT-AAA", "VT-BBB"]
     entry = json.object()
@@ -35,7 +35,7 @@ test "a planner or an admin sees who holds which aircraft" {
       expect viewer.get("{schedule}/claims").body == "\{\"claims\":[{entry}]}"
     }
 
-    expect claim_pair(meera, schedule).text_at("error") == "nothing_to_claim"
+    expect claim_in(meera, schedule, size: 2).text_at("error") == "nothing_to_claim"
   })
 }
 
@@ -43,7 +43,7 @@ test "others are refused the list, whether or not the schedule exists" {
   with_server(() => {
     (priya, ravi, meera) = appoint_team()
     schedule = uploaded_path(priya, monday())
-    _ = claimed_path(ravi, schedule)
+    _ = path_of(claim_in(ravi, schedule))
     for (outsider, status) in [
       (ravi, 403),
       (meera, 403),
@@ -69,13 +69,13 @@ test "a lapsed claim is listed as not holding, even after a restart" {
   with_server(() => {
     (priya, ravi, meera) = appoint_team()
     schedule = uploaded_path(priya, monday())
-    lapsing = claim_pair(meera, schedule, minutes: 1)
+    lapsing = claim_in(meera, schedule, size: 2, minutes: 1)
     wait(59s)
     expect holders_in(priya.get("{schedule}/claims")) == [("meera", true)]
     wait(1s)
     expect holders_in(priya.get("{schedule}/claims")) == [("meera", false)]
 
-    expect tails_in(claim_pair(ravi, schedule)) == tails_in(lapsing)
+    expect tails_in(claim_in(ravi, schedule, size: 2)) == tails_in(lapsing)
     listed = priya.get("{schedule}/claims")
     expect holders_in(listed) == [("meera", false), ("ravi", true)]
     kill()
@@ -88,10 +88,10 @@ test "a claim is listed until it's used or released, or its solver is dismissed"
   with_server(() => {
     (priya, ravi, meera) = appoint_team()
     schedule = uploaded_path(priya, monday())
-    overtaken = path_of(claim_pair(meera, schedule, minutes: 1))
+    overtaken = path_of(claim_in(meera, schedule, size: 2, minutes: 1))
     wait(1m)
-    expect ravi.post("{claimed_path(ravi, schedule)}/proposal", swap).status() == 201
-    expect ravi.delete(claimed_path(ravi, schedule)).status() == 204
+    expect ravi.post("{path_of(claim_in(ravi, schedule))}/proposal", swap).status() == 201
+    expect ravi.delete(path_of(claim_in(ravi, schedule))).status() == 204
     expect paths_in(priya.get("{schedule}/claims")) == [overtaken]
 
     expect give_role(priya, "meera", "newcomer").status() == 200
@@ -104,8 +104,8 @@ test "a schedule's claims come in pages, oldest first, without another schedule'
     (priya, ravi, meera) = appoint_team()
     (schedule, other) = (uploaded_path(priya, hub(6)), uploaded_path(priya, hub(6)))
     paths = [ravi, priya, meera].map(solver => {
-      expect claim_pair(solver, other).status() == 201
-      path_of(claim_pair(solver, schedule))
+      expect claim_in(solver, other, size: 2).status() == 201
+      path_of(claim_in(solver, schedule, size: 2))
     })
 
     first = priya.get("{schedule}/claims?limit=2")
@@ -124,7 +124,7 @@ test "a solver can't end another's claim, and a planner can't read or use it" {
   with_server(() => {
     (priya, ravi, meera) = appoint_team()
     schedule = uploaded_path(priya, monday())
-    path = path_of(claim_pair(ravi, schedule, minutes: 480))
+    path = path_of(claim_in(ravi, schedule, size: 2, minutes: 480))
     refusal = meera.delete(path)
     expect refusal.status() == 404 and refusal.body == meera.delete("/claims/unknown").body
 
@@ -141,7 +141,7 @@ test "once a planner or an admin ends a claim, it can't be used, and its aircraf
     (priya, ravi) = (appoint("priya", role), appoint("ravi", "solver"))
     schedule = uploaded_path(priya, monday())
     plan = priya.get(schedule)
-    path = path_of(claim_pair(ravi, schedule, minutes: 480))
+    path = path_of(claim_in(ravi, schedule, size: 2, minutes: 480))
     expect priya.delete(path).status() == 204
     expect priya.delete(path).status() == 404
 
@@ -151,7 +151,7 @@ test "once a planner or an admin ends a claim, it can't be used, and its aircraf
     expect priya.get("{schedule}/claims").body == no_claims
     expect priya.get("{schedule}/changes").int_at("changes.size") == 0
     expect priya.get(schedule).body == plan.body and plan.int_at("cost") == monday_cost
-    expect tails_in(claim_pair(appoint("meera", "solver"), schedule)) == ["VT-AAA", "VT-BBB"]
+    expect tails_in(claim_in(appoint("meera", "solver"), schedule, size: 2)) == ["VT-AAA", "VT-BBB"]
   })
 }
 
@@ -159,9 +159,9 @@ test "a planner may end an admin's claim, but not once they're only a solver" {
   with_server(() => {
     (asha, priya) = (admin(), appoint("priya", "planner"))
     schedule = uploaded_path(priya, monday())
-    expect priya.delete(claimed_path(asha, schedule)).status() == 204
+    expect priya.delete(path_of(claim_in(asha, schedule))).status() == 204
     expect give_role(asha, "priya", "solver").status() == 200
-    expect priya.delete(claimed_path(asha, schedule)).status() == 404
+    expect priya.delete(path_of(claim_in(asha, schedule))).status() == 404
   })
 }
 
@@ -169,14 +169,14 @@ test "ending a lapsed claim leaves a later hold on the same aircraft" {
   with_server(() => {
     (priya, ravi, meera) = appoint_team()
     schedule = uploaded_path(priya, monday())
-    lapsed = path_of(claim_pair(meera, schedule, minutes: 1))
+    lapsed = path_of(claim_in(meera, schedule, size: 2, minutes: 1))
     wait(1m)
-    holding = path_of(claim_pair(ravi, schedule))
+    holding = path_of(claim_in(ravi, schedule, size: 2))
     kill()
     start([])
 
     expect priya.delete(lapsed).status() == 204
-    refusal = claim_pair(meera, schedule)
+    refusal = claim_in(meera, schedule, size: 2)
     expect refusal.status() == 409 and refusal.text_at("error") == "nothing_to_claim"
     expect ravi.post("{holding}/proposal", swap).body == `{"change":1,"saving":390000}`
     expect priya.get("{schedule}/claims").body == no_claims
@@ -188,7 +188,7 @@ test "ending a claim between pages skips no other" {
   with_server(() => {
     (priya, ravi, meera) = appoint_team()
     (other, schedule) = (uploaded_path(priya, monday()), uploaded_path(priya, hub(6)))
-    paths = [ravi, meera, ravi].map(solver => path_of(claim_pair(solver, schedule)))
+    paths = [ravi, meera, ravi].map(solver => path_of(claim_in(solver, schedule, size: 2)))
     first = priya.get("{schedule}/claims?limit=2")
     expect paths_in(first) == paths[..2]
 
@@ -203,10 +203,10 @@ test "an ended claim doesn't count toward its solver's 50, and the others stay" 
   with_server(() => {
     (priya, ravi) = (appoint("priya", "planner"), appoint("ravi", "solver"))
     schedule = uploaded_path(priya, hub(102))
-    paths = List.filled_by(50, _ => path_of(claim_pair(ravi, schedule)))
+    paths = List.filled_by(50, _ => path_of(claim_in(ravi, schedule, size: 2)))
     expect priya.delete(paths[0]).status() == 204
     expect paths_in(ravi.get("/claims")) == paths[1..]
-    expect claim_pair(ravi, schedule).status() == 201
-    expect claim_pair(ravi, schedule).text_at("error") == "too_many_claims"
+    expect claim_in(ravi, schedule, size: 2).status() == 201
+    expect claim_in(ravi, schedule, size: 2).text_at("error") == "too_many_claims"
   })
 }

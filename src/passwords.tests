@@ -5,7 +5,7 @@ import tasks
 import server/scenarios { Reply, TestClient, anonymous, as_user, kill, start, wait }
 import ./roles { Role }
 import ./scenes {
-  admin, appoint, change_password, claimed_path, log_in, monday, renew, sign_up, uploaded_path,
+  admin, appoint, change_password, claim_in, log_in, monday, path_of, renew, sign_up, uploaded_path,
   with_server,
 }
 
@@ -24,7 +24,7 @@ fn is_bad_password(reply: Reply, status: Int) -> Bool {
 test "a new password ends the earlier one and its tokens, and keeps the role and the claims" {
   with_server(() => {
     earlier = [appoint("ravi", "solver"), log_in("ravi")]
-    path = claimed_path(earlier[0], uploaded_path(admin(), monday()))
+    path = path_of(claim_in(earlier[0], uploaded_path(admin(), monday())))
     shown = earlier[0].get(path).body
 
     expect change_password(anonymous(), "ravi password", another).status() == 401
@@ -177,7 +177,7 @@ test "a write with an earlier token does nothing, though it began before the cha
 test "a renewal with an earlier token does nothing, though it began before the change" {
   with_server(() => {
     ravi = appoint("ravi", "solver")
-    path = claimed_path(ravi, uploaded_path(admin(), monday()))
+    path = path_of(claim_in(ravi, uploaded_path(admin(), monday())))
     shown = ravi.get(path).body
     (late, changed) = tasks.all(
       () => renew(ravi.with_slow_body(2s), path, 480),

@@ -3,7 +3,8 @@ import server/scenarios { TestClient, anonymous, becomes_true, kill, start, stor
 import ./fleet { AircraftType }
 import ./samples { a320, flight, march }
 import ./scenes {
-  uploaded_path, admin, appoint, claimed_path, monday, monday_cost, swap, swap_saving, with_server,
+  admin, appoint, claim_in, monday, monday_cost, path_of, swap, swap_saving, uploaded_path,
+  with_server,
 }
 import ./state { max_changes_removed }
 import ./upload { UploadedAircraft }
@@ -143,7 +144,7 @@ test "planners see each accepted change, who made it and what it saved" {
     )
     further = `{"routes":{"VT-AAA":["XY201","XY202","XY203"],"VT-BBB":["XY101","XY102"]}}`
     for routes in [swap, further] {
-      expect ravi.post("{claimed_path(ravi, schedule)}/proposal", routes).status() == 201
+      expect ravi.post("{path_of(claim_in(ravi, schedule))}/proposal", routes).status() == 201
     }
 
     first = planner.get("{schedule}/changes?limit=1")
@@ -170,8 +171,8 @@ test "removing a schedule removes all that goes with it, and nothing of another'
     (planner, ravi) = (admin(), appoint("ravi", "solver"))
     schedules = List.filled_by(2, _ => uploaded_path(planner, monday()))
     claims = schedules.map(schedule => {
-      expect ravi.post("{claimed_path(ravi, schedule)}/proposal", swap).status() == 201
-      claimed_path(ravi, schedule)
+      expect ravi.post("{path_of(claim_in(ravi, schedule))}/proposal", swap).status() == 201
+      path_of(claim_in(ravi, schedule))
     })
 
     expect ravi.delete(schedules[0]).status() == 403
@@ -216,7 +217,7 @@ fn with_history(planner: TestClient, changes: Int) -> Text {
     )
 
     body = "\{\"routes\":{json.encode(routes)}}"
-    expect planner.post("{claimed_path(planner, schedule)}/proposal", body).status() == 201
+    expect planner.post("{path_of(claim_in(planner, schedule))}/proposal", body).status() == 201
   }
 
   schedule

@@ -4,8 +4,8 @@ import server/scenarios {
   Reply, TestClient, anonymous, checkpoint, kill, move_clock, start, stored_rows,
 }
 import ./scenes {
-  admin, appoint, claim_pair, holders_in, hub, monday, monday_cost, path_of, paths_in, renew,
-  sign_up, swap, tails_in, uploaded_path, with_server,
+  admin, appoint, claim_in, holders_in, hub, monday, monday_cost, path_of, paths_in, renew, sign_up,
+  swap, tails_in, uploaded_path, with_server,
 }
 
 with scenarios
@@ -29,7 +29,13 @@ fn claim_at_ten(minutes: Int = 30) -> Scene {
   (asha, ravi, meera) = (admin(), appoint("ravi", "solver"), appoint("meera", "solver"))
   schedule = uploaded_path(asha, monday())
   set_clock("10:00")
-  Scene { asha, ravi, meera, schedule, path: path_of(claim_pair(ravi, schedule, minutes)) }
+  Scene {
+    asha,
+    ravi,
+    meera,
+    schedule,
+    path: path_of(claim_in(ravi, schedule, size: 2, minutes: minutes)),
+  }
 }
 
 test "a renewed claim is the same claim, and holds its aircraft until the new time" {
@@ -51,7 +57,7 @@ test "a renewed claim is the same claim, and holds its aircraft until the new ti
     expect asha.get("{schedule}/changes").int_at("changes.size") == 0
 
     set_clock("11:19")
-    refusal = claim_pair(meera, schedule)
+    refusal = claim_in(meera, schedule, size: 2)
     expect refusal.status() == 409 and refusal.text_at("error") == "nothing_to_claim"
     expect ravi.post("{path}/proposal", swap).body == `{"change":1,"saving":390000}`
     expect renew(ravi, path, 60).status() == 404
@@ -69,9 +75,9 @@ test "a renewal can shorten a hold, which then ends just when it says" {
 
     held_until = time.parse(renewed.text_at("held_until")) else panic("that's a time")
     set_clock_to(held_until - 1s)
-    expect claim_pair(meera, schedule).text_at("error") == "nothing_to_claim"
+    expect claim_in(meera, schedule, size: 2).text_at("error") == "nothing_to_claim"
     set_clock_to(held_until)
-    expect tails_in(claim_pair(meera, schedule)) == ["VT-AAA", "VT-BBB"]
+    expect tails_in(claim_in(meera, schedule, size: 2)) == ["VT-AAA", "VT-BBB"]
   })
 }
 
@@ -86,7 +92,7 @@ test "a lapsed hold can be renewed" {
     listed = asha.get("{schedule}/claims")
     expect paths_in(listed) == [path] and holders_in(listed) == [("ravi", true)]
     expect listed.text_at("claims.0.held_until") == renewed.text_at("held_until")
-    expect claim_pair(meera, schedule).text_at("error") == "nothing_to_claim"
+    expect claim_in(meera, schedule, size: 2).text_at("error") == "nothing_to_claim"
   })
 }
 
@@ -96,7 +102,7 @@ test "a lapsed hold isn't renewed while another claim has its aircraft, even the
     Scene { asha, ravi, meera, schedule, path } = claim_at_ten()
     set_clock("10:40")
     taker = if is_own { ravi } else { meera }
-    newer = path_of(claim_pair(taker, schedule))
+    newer = path_of(claim_in(taker, schedule, size: 2))
     listed = asha.get("{schedule}/claims")
     refusal = renew(ravi, path, 60)
     expect refusal.status() == 409 and refusal.text_at("error") == "aircraft_held"
@@ -117,9 +123,9 @@ test "a lapsed hold isn't renewed while another claim has its aircraft, even the
 test "a renewal is refused even if only some of its aircraft are held" {
   with_server(() => {
     (schedule, ravi) = (uploaded_path(admin(), hub(8)), appoint("ravi", "solver"))
-    path = path_of(ravi.post("{schedule}/claims", `{"size":8}`))
+    path = path_of(claim_in(ravi, schedule, size: 8))
     move_clock(1h)
-    taken = tails_in(claim_pair(admin(), schedule))
+    taken = tails_in(claim_in(admin(), schedule, size: 2))
     refusal = renew(ravi, path, 60)
     expect refusal.text_at("error") == "aircraft_held"
     expect taken.has(refusal.text_at("details.aircraft"))
@@ -185,8 +191,9 @@ test "a claim whose aircraft have changed isn't renewed, whether or not they're 
   with_server(() => {
     Scene { asha, ravi, meera, schedule, path } = claim_at_ten()
     set_clock("10:40")
-    expect meera.post("{path_of(claim_pair(meera, schedule))}/proposal", swap).status() == 201
-    if is_held { expect claim_pair(meera, schedule).status() == 201 }
+    expect meera.post("{path_of(claim_in(meera, schedule, size: 2))}/proposal", swap).status()
+      == 201
+    if is_held { expect claim_in(meera, schedule, size: 2).status() == 201 }
 
     listed = asha.get("{schedule}/claims")
     expect renew(ravi, path, 60).text_at("error") == "aircraft_changed"
@@ -223,11 +230,11 @@ test "a renewal uses up no key, and leaves another write's key as it was" {
     Scene { asha, ravi, path, .. } = claim_at_ten()
     (keyed, other) = (ravi.with_header("idempotency-key", "k"), uploaded_path(asha, monday()))
     expect renew(keyed, path, 60).status() == 200
-    first = claim_pair(keyed, other)
+    first = claim_in(keyed, other, size: 2)
     expect first.status() == 201
 
     expect is_held_until(renew(keyed, path_of(first), 5), "10:05")
-    expect claim_pair(keyed, other).body == first.body
+    expect claim_in(keyed, other, size: 2).body == first.body
     expect ravi.get("/claims").int_at("claims.size") == 2
   })
 }
@@ -235,7 +242,8 @@ test "a renewal uses up no key, and leaves another write's key as it was" {
 test "a renewal isn't another of the solver's 50 claims" {
   with_server(() => {
     Scene { asha, ravi, path, .. } = claim_at_ten()
-    others = List.filled_by(49, _ => path_of(claim_pair(ravi, uploaded_path(asha, monday()))))
+    others =
+      List.filled_by(49, _ => path_of(claim_in(ravi, uploaded_path(asha, monday()), size: 2)))
     expect renew(ravi, path, 60).status() == 200
     expect paths_in(ravi.get("/claims")) == [path] + others
   })
@@ -245,7 +253,7 @@ test "a renewal isn't another try, and changes nothing else in the planners' lis
   with_server(() => {
     (asha, ravi) = (admin(), appoint("ravi", "solver"))
     schedule = uploaded_path(asha, hub(6))
-    claims = [10, 20, 30].map(minutes => claim_pair(ravi, schedule, minutes))
+    claims = [10, 20, 30].map(minutes => claim_in(ravi, schedule, size: 2, minutes: minutes))
     middle = claims[1]
     (listed, records) = (asha.get("{schedule}/claims"), stored_rows("records"))
     renewed = renew(ravi, path_of(middle), 60)

@@ -1,5 +1,5 @@
 // Helpers for the tests that run the real server on a simulated network, disk and clock.
-import json
+import json { Json }
 import server/scenarios { Reply, TestClient, anonymous, as_user }
 import ./main
 import ./samples
@@ -74,23 +74,24 @@ pub fn hub(count: Int) -> Text {
   })
 }
 
-// Returns the new claim's path.
-pub fn claimed_path(solver: TestClient, schedule: Str) -> Text {
-  "/claims/{solver.post("{schedule}/claims", `{}`).text_at("id")}"
+data WantedClaim is Json { size: Int?, hold_minutes: Int? }
+
+// Asks for a claim in the schedule at this path. What's left out isn't sent, so the service uses
+// its default. For the new claim's own path, pass the reply to `path_of`.
+pub fn claim_in(
+  solver: TestClient,
+  schedule: Str,
+  size: Int? = none,
+  minutes: Int? = none,
+) -> Reply {
+  solver.post("{schedule}/claims", json.encode(WantedClaim { size, hold_minutes: minutes }))
 }
 
-pub fn claim_pair(solver: TestClient, schedule: Str, minutes: Int = 30) -> Reply {
-  solver.post(
-    "{schedule}/claims",
-    json.object().put("size", 2).put("hold_minutes", minutes).finish(),
-  )
-}
+pub fn path_of(given: Reply) -> Text { "/claims/{given.text_at("id")}" }
 
 pub fn renew(solver: TestClient, path: Str, minutes: Int) -> Reply {
   solver.put("{path}/hold", json.object().put("hold_minutes", minutes).finish())
 }
-
-pub fn path_of(given: Reply) -> Text { "/claims/{given.text_at("id")}" }
 
 pub fn paths_in(page: Reply) -> List<Text> {
   List.filled_by(page.int_at("claims.size"), index => "/claims/{page.text_at("claims.{index}.id")}")
