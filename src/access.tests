@@ -4,20 +4,25 @@ import server/request_search
 import server/scenarios { Reply, TestClient, anonymous, as_user }
 import server/two_worlds
 import ./scenes {
-  admin, appoint, change_password, claim_in, log_in, monday, path_of, renew, sign_up, swap,
-  uploaded_path, with_server,
+  admin, appoint, change_password, claim_in, keeping_ends, limited, log_in, monday, path_of, renew,
+  sign_up, swap, uploaded_path, with_server,
 }
 
 with scenarios
 
 // Monday, with every kind of limit. The swap keeps them all.
 fn with_limits() -> Text {
-  monday()
-    .replace(`"days": 1`, `"days": 1, "keep_ends": true`)
-    .replace(`"seats": 180`, `"seats": 180, "barred_airports": ["KUU"], "max_flight_minutes": 140`)
-    .replace(`"id": "XY101"`, `"id": "XY101", "allowed_types": ["A320", "A321"]`)
-    .replace(`"id": "XY203"`, `"id": "XY203", "pinned": true`)
-    .replace(`"VT-CCC"`, `"VT-CCC", "ends_at": "CCU", "ends_by": "2027-03-01T10:00:00+05:30"`)
+  var schedule = keeping_ends(monday())
+  for (name, limit) in [
+    ("A320", `"barred_airports": ["KUU"], "max_flight_minutes": 140`),
+    ("XY101", `"allowed_types": ["A320", "A321"]`),
+    ("XY203", `"pinned": true`),
+    ("VT-CCC", `"ends_at": "CCU", "ends_by": "2027-03-01T10:00:00+05:30"`),
+  ] {
+    schedule = limited(schedule, name, limit)
+  }
+
+  schedule
 }
 
 // Each solver is a customer, with one claim that's open and one proposal that was accepted.

@@ -1,7 +1,7 @@
 import json
 import random
 import tasks
-import server/scenarios { TestClient, start, wait }
+import server/scenarios { TestClient, anonymous, as_user, start, wait }
 import ./scenes {
   admin, appoint, claim_in, give_role, monday, monday_cost, sign_up, tails_in, uploaded_path,
   with_server,
@@ -21,6 +21,15 @@ test "a planner admits solvers, and nobody promotes themselves" {
 
     expect ravi.get("/members").status() == 403
     expect priya.get("/members").json_at("members.2") == `{"name":"ravi","role":"solver"}`
+  })
+}
+
+test "joining and logging in take a form, as well as JSON" {
+  with_server(() => {
+    for path in ["/join", "/login"] {
+      reply = anonymous().post(path, "name=ravi&password=ravi+password", :form)
+      expect as_user("ravi").with_login(reply).post("/logout", "").status() == 204
+    }
   })
 }
 

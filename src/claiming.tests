@@ -1,6 +1,6 @@
 // That what happens to claims really steers the next ones.
 import ./merging { Merged }
-import ./samples { flight, flying, march }
+import ./samples { march, routes_from }
 import ./state { Move }
 import ./track_record { Tally }
 
@@ -8,10 +8,7 @@ const today = Moment.epoch()
 
 fn schedule_with(airports: [Str]) -> State {
   var state = State {}
-  routes = List.filled_by(airports.size, index => flying("VT-{index}", [
-    flight("F{index}", airports[index], "GOI", 600, 800),
-  ]))
-  _ = state.add_schedule("s", "Test", march(1), routes, today)
+  _ = state.add_schedule("s", "Test", march(1), routes_from(airports), today)
   state
 }
 

@@ -1,14 +1,10 @@
 import tasks
 import ./calendar { Time }
 import ./fleet { Aircraft, AircraftType, Flight }
-import ./samples { a320, aircraft, at, flight, flying, march }
+import ./samples { a320, aircraft, at, flight, flying, march, routes_from }
 
-// Aircraft that start at the same airport meet.
-fn starting_at(airports: [Str]) -> List<Candidate> {
-  List.filled_by(airports.size, index => Candidate {
-    route: flying("VT-{index}", [flight("F{index}", airports[index], "GOI", 600, 800)]),
-    record: TrackRecord {},
-  })
+fn untried(routes: [Route]) -> List<Candidate> {
+  routes.map(route => Candidate { route, record: TrackRecord {} })
 }
 
 // How many of 1,000 pairs have all of these members.
@@ -35,25 +31,25 @@ fn add_history(edit candidates: List<Candidate>, pair: [Int], has_won: Bool) {
 
 test "a group has as many as were asked for, if that many meet" (seed: Int) {
   var rng = random.new(seed)
-  candidates = starting_at(["MAA", "DEL", "DEL", "BLR", "DEL"])
+  candidates = untried(routes_from(["MAA", "DEL", "DEL", "BLR", "DEL"]))
   expect choose(candidates, 2, edit rng)?.size == 2
   expect choose(candidates, 8, edit rng)?.sorted() == [1, 2, 4]
-  expect choose(starting_at(["MAA", "DEL"]), 2, edit rng) is none
+  expect choose(untried(routes_from(["MAA", "DEL"])), 2, edit rng) is none
   expect choose([], 2, edit rng) is none
 }
 
 test "a group can be a chain whose ends don't meet" (seed: Int) {
   var rng = random.new(seed)
-  candidates = [
+  candidates = untried([
     flying("VT-A", [flight("A1", "DEL", "GOI", 600, 800)]),
     flying("VT-B", [flight("B1", "DEL", "BOM", 600, 800)]),
     flying("VT-C", [flight("C1", "BOM", "BLR", 900, 1100)]),
-  ].map(route => Candidate { route, record: TrackRecord {} })
+  ])
   expect choose(candidates, 3, edit rng)?.size == 3
 }
 
 test "aircraft that have saved money are chosen more often, and the rest still get a turn" {
-  var candidates = starting_at(["DEL", "DEL", "BOM", "BOM"])
+  var candidates = untried(routes_from(["DEL", "DEL", "BOM", "BOM"]))
   expect 450 <= times_chosen(candidates, [0]) <= 550
 
   // Their promises become 11/12 and 1/12.
@@ -63,7 +59,7 @@ test "aircraft that have saved money are chosen more often, and the rest still g
 }
 
 test "of aircraft with equal records, those that won together are put together" {
-  var candidates = starting_at(["DEL", "DEL", "DEL", "DEL"])
+  var candidates = untried(routes_from(["DEL", "DEL", "DEL", "DEL"]))
   for pair in [[0, 1], [2, 3]] { add_history(edit candidates, pair, has_won: true) }
   for pair in [[0, 2], [1, 3]] { add_history(edit candidates, pair, has_won: false) }
 
@@ -74,7 +70,7 @@ test "of aircraft with equal records, those that won together are put together" 
 }
 
 test "aircraft that meet nobody don't change the others' chances, however promising they are" {
-  var candidates = starting_at(["DEL", "DEL", "BOM", "BOM", "BLR", "MAA", "CCU", "PAT"])
+  var candidates = untried(routes_from(["DEL", "DEL", "BOM", "BOM", "BLR", "MAA", "CCU", "PAT"]))
   expect 450 <= times_chosen(candidates, [0]) <= 550
 
   for pair in [[0, 1], [4, 5], [6, 7]] { add_history(edit candidates, pair, has_won: true) }
@@ -119,13 +115,9 @@ test "the work of choosing goes by the number of flights, and not the pairs of a
   set_time_limit(5m)
   var rng = random.new(seed)
   kinds = [Loner.all[rng.below(5)], Loner.all[rng.below(5)]]
-  var candidates = List.filled_by(998, number => Candidate {
-    route: loner(number + 2, kinds[rng.below(2)]),
-    record: TrackRecord {},
-  })
-
+  var candidates = untried(List.filled_by(998, number => loner(number + 2, kinds[rng.below(2)])))
   has_pair = rng.chance(0.5)
-  if has_pair { candidates.append(starting_at(["MAA", "MAA"])) }
+  if has_pair { candidates.append(untried(routes_from(["MAA", "MAA"]))) }
 
   group = tasks.isolated(limits: tasks.Limits { cpu: :total(30ms) }, () => {
     var own_rng = random.new(seed)

@@ -3,26 +3,12 @@ import json
 import server/scenarios { Reply, TestClient, kill, move_clock, start }
 import ./samples { at }
 import ./scenes {
-  admin, claim_in, monday, monday_cost, path_of, swap, tails_in, uploaded_path, with_server,
+  admin, claim_in, keeping_ends, limited, monday, monday_cost, path_of, swap, tails_in,
+  uploaded_path, with_server,
 }
 import ./upload { Upload, UploadedAircraft }
 
 with scenarios
-
-// Gives a limit, such as `"pinned": true`, to the type, aircraft or flight with this name.
-fn limited(schedule: Str, name: Str, limit: Str) -> Text {
-  key = if name.starts_with("VT-") {
-    "tail"
-  } else if name.starts_with("XY") {
-    "id"
-  } else {
-    "name"
-  }
-
-  member = "\"{key}\": \"{name}\""
-  expect schedule.count(member) == 1
-  schedule.replace(member, "{member}, {limit}")
-}
 
 // Monday, with VT-AAA free to stay away, less demand for XY203, and one more A320.
 fn wider() -> Text {
@@ -226,10 +212,6 @@ test "an aircraft isn't grouped with one that only comes after its `ends_by`" {
     expect submit(asha, with_spare(800, 800)).status() == 201
     expect outcome(submit(asha, with_spare(801, 800))) == "ends_late aircraft=VT-EEE"
   })
-}
-
-fn keeping_ends(schedule: Str) -> Text {
-  schedule.replace(`"days": 1`, `"days": 1, "keep_ends": true`)
 }
 
 test "with `keep_ends`, only aircraft of one type trade places" {

@@ -1,21 +1,16 @@
 // How a member changes their password.
-import json
 import random
 import tasks
 import server/scenarios { Reply, TestClient, anonymous, as_user, kill, start, wait }
 import ./roles { Role }
 import ./scenes {
-  admin, appoint, change_password, claim_in, log_in, monday, path_of, renew, sign_up, uploaded_path,
-  with_server,
+  admin, appoint, change_password, claim_in, enter, log_in, monday, path_of, renew, sign_up,
+  uploaded_path, with_server,
 }
 
 with scenarios
 
 const another = "another long password"
-
-fn enter(path: Str, name: Str, password: Str) -> Reply {
-  anonymous().post(path, json.object().put("name", name).put("password", password).finish())
-}
 
 fn is_bad_password(reply: Reply, status: Int) -> Bool {
   reply.status() == status and reply.text_at("error") == "bad_password"

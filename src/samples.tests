@@ -40,3 +40,10 @@ pub fn aircraft(tail: Str, starts_at: Str, model: AircraftType = a320()) -> Airc
 pub fn flying(tail: Str, flights: [Flight], model: AircraftType = a320()) -> Route {
   Route(aircraft(tail, flights[0].from, model), flights, march(1))
 }
+
+// Routes for VT-0, VT-1 and so on, from these airports. Those that start at the same one meet.
+pub fn routes_from(airports: [Str]) -> List<Route> {
+  List.filled_by(airports.size, index => flying("VT-{index}", [
+    flight("F{index}", airports[index], "GOI", 600, 800),
+  ]))
+}

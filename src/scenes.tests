@@ -9,12 +9,20 @@ pub fn with_server(scene: fn()) {
   scenarios.run(main.main, settings: ["ADMIN_NAME=asha", "ADMIN_PASSWORD=asha password"], scene)
 }
 
-fn enter(path: Str, name: Str) -> TestClient {
-  as_user(name).with_login(anonymous().post(path, "name={name}&password={name}+password", :form))
+// `path` is /join or /login.
+pub fn enter(path: Str, name: Str, password: Str) -> Reply {
+  anonymous().post(path, json.object().put("name", name).put("password", password).finish())
 }
 
-pub fn sign_up(name: Str) -> TestClient { enter("/join", name) }
-pub fn log_in(name: Str) -> TestClient { enter("/login", name) }
+// These two return someone who is signed in, and whose password is like "ravi password".
+pub fn sign_up(name: Str) -> TestClient {
+  as_user(name).with_login(enter("/join", name, "{name} password"))
+}
+
+pub fn log_in(name: Str) -> TestClient {
+  as_user(name).with_login(enter("/login", name, "{name} password"))
+}
+
 pub fn admin() -> TestClient { log_in("asha") }
 
 pub fn change_password(member: TestClient, old_password: Str, new_password: Str) -> Reply {
@@ -43,6 +51,26 @@ pub fn monday() -> Text { example.utf8_lossy() }
 // By hand: VT-AAA has 820,000 of flying and 420,000 of lost fares. VT-BBB has 1,370,000 of flying
 // and 25,000 for a night away, and VT-CCC has 470,000 and 20,000.
 pub const monday_cost = 3_125_000
+
+// Gives a limit, such as `"pinned": true`, to the type, aircraft or flight with this name, in
+// Monday or a schedule that was made from it.
+pub fn limited(schedule: Str, name: Str, limit: Str) -> Text {
+  key = if name.starts_with("VT-") {
+    "tail"
+  } else if name.starts_with("XY") {
+    "id"
+  } else {
+    "name"
+  }
+
+  member = "\"{key}\": \"{name}\""
+  expect schedule.count(member) == 1
+  schedule.replace(member, "{member}, {limit}")
+}
+
+pub fn keeping_ends(schedule: Str) -> Text {
+  schedule.replace(`"days": 1`, `"days": 1, "keep_ends": true`)
+}
 
 // Returns the new schedule's path.
 pub fn uploaded_path(planner: TestClient, schedule: Str) -> Text {
