@@ -3,35 +3,16 @@
 //
 //     PROGRAM=tmp/main PORT=8099 URL=http://127.0.0.1:8099 DATA=$(mktemp -d) \
 //       stet run slow/long_history.stet
-import exec
 import json { Json }
-import settings
 import time
 import web
+import /test/built { Created }
 
 const flights_each = 25_000
 const change_count = 200
 
-data Session is Json { token: Text }
-data Created is Json { id: Text }
 data Proposal is Json { routes: Map<Text, List<Text>> }
 data Accepted is Json { change: Int }
-
-fn start() -> exec.Child {
-  program = settings.program("PROGRAM") else panic("PROGRAM isn't set")
-  options = exec.Start {
-    output: :pipe,
-    settings: [
-      exec.EnvVar { name: "ADMIN_NAME", value: "asha" },
-      exec.EnvVar { name: "ADMIN_PASSWORD", value: "a long password" },
-    ],
-    overrides: exec.any_environment(),
-  }
-
-  :started(server) = exec.start(program, options) else panic("the server didn't start")
-  if Exec.stream(server, :output)?.next() is none { panic("the server didn't start") }
-  server
-}
 
 fn type_json(name: Str, seats: Int) -> Text {
   """
@@ -76,12 +57,8 @@ fn flights_after(round: Int, own: Str, other: Str) -> List<Text> {
 }
 
 fn main() {
-  url = settings.url("URL") else panic("URL isn't set")
-  var api = web.Client { site: web.site(url) }
-  server = start()
-  session = api.post_json<Session>("/login", `{"name":"asha","password":"a long password"}`)
-  api.auth = web.bearer_from_secret(copy session.token, url)
-
+  server = built.start(:whole_machine)
+  api = built.admin()
   schedule = api.post_json<Created>("/schedules", schedule_json()).id
   for round in 0..change_count {
     given = api.post_json<Created>("/schedules/{schedule}/claims", `{}`)
@@ -92,5 +69,5 @@ fn main() {
   }
 
   _ = api.request("/schedules/{schedule}", web.Request { method: "DELETE" })
-  if exec.stop(server, :term, 30s) is not :exited(0) { panic("the server didn't stop cleanly") }
+  built.stop(server)
 }

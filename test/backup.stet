@@ -37,7 +37,7 @@ fn restore_from_cut_copies() {
 }
 
 fn main() {
-  var server = built.start()
+  var server = built.start(:one_gigabyte)
   (asha, ravi) = (built.admin(), built.new_solver("ravi"))
   schedule = asha.post_json<Created>("/schedules", monday.utf8_lossy()).id
   held = ravi.post_json<Created>("/schedules/{schedule}/claims", `{}`).id
@@ -46,13 +46,13 @@ fn main() {
 
   built.stop(server)
   if not follow("Backing up") { panic("the backup failed") }
-  server = built.start()
+  server = built.start(:one_gigabyte)
   _ = asha.request("/schedules/{schedule}", web.Request { method: "DELETE" })
 
   built.stop(server)
   restore_from_cut_copies()
   if not follow("Restoring") { panic("the restore failed") }
-  server = built.start()
+  server = built.start(:one_gigabyte)
   if asha.get_json<Plan>("/schedules/{schedule}").cost != 2_735_000 {
     panic("the plan's cost is wrong")
   }

@@ -61,7 +61,7 @@ fn keep_renewing(meera: web.Client, held: Str, until: MonotonicTime) {
 }
 
 fn main() {
-  server = built.start()
+  server = built.start(:one_gigabyte)
   (asha, ravi, meera) = (built.admin(), built.new_solver("ravi"), built.new_solver("meera"))
   solvers = List.filled_by(16, number => built.new_solver("solver{number}"))
   small = asha.post_json<Created>("/schedules", monday.utf8_lossy()).id

@@ -1,12 +1,11 @@
 // Runs the largest schedule through the built server, with several solvers at once, and then kills
-// it: first with no limits, and then with limits on every type, aircraft and flight. The program's
-// path is in PROGRAM, and its address in URL.
+// it: first with no limits, and then with limits on every type, aircraft and flight.
 import exec
 import json { Json }
-import settings
 import tasks
 import time
 import web
+import ./built
 
 const aircraft_count = 1_000
 const flights_each = 50
@@ -14,7 +13,6 @@ const pinned_each = 2  // If the schedule has limits.
 const solver_count = 4
 const claims_each = 25
 
-data Session is Json { token: Text }
 data Uploaded is Json { id: Text, cost: Int }
 data Flight is Json { id: Text, pinned: Bool }
 data Model is Json { seats: Int }
@@ -35,22 +33,6 @@ data Claim is Json {
 }
 
 data Claims is Json { claims: List<Claim> }
-
-fn start() -> exec.Child {
-  program = settings.program("PROGRAM") else panic("PROGRAM isn't set")
-  options = exec.Start {
-    output: :pipe,
-    settings: [
-      exec.EnvVar { name: "ADMIN_NAME", value: "asha" },
-      exec.EnvVar { name: "ADMIN_PASSWORD", value: "a long password" },
-    ],
-    overrides: exec.any_environment(),
-  }
-
-  :started(server) = exec.start(program, options) else panic("the server didn't start")
-  if Exec.stream(server, :output)?.next() is none { panic("the server didn't start") }
-  server
-}
 
 fn longest(code: Str) -> Text { code.pad_start(32, 'X') }
 
@@ -200,7 +182,7 @@ fn exercise(edit server: exec.Child, api: web.Client, ravi: web.Client, has_limi
   hoard_and_free(api, ravi, uploaded.id)
 
   _ = exec.stop(server, :kill, 0s)
-  server = start()
+  server = built.start(:whole_machine)
 
   // Each swap seats 20 more people on each of a route's flights that isn't pinned.
   moved_each = if has_limits { flights_each - pinned_each } else { flights_each }
@@ -227,19 +209,9 @@ fn exercise(edit server: exec.Child, api: web.Client, ravi: web.Client, has_limi
 }
 
 fn main() {
-  url = settings.url("URL") else panic("URL isn't set")
-  var api = web.Client { site: web.site(url) }, server = start()
-  session = api.post_json<Session>("/login", `{"name":"asha","password":"a long password"}`)
-  api.auth = web.bearer_from_secret(copy session.token, url)
+  var server = built.start(:whole_machine)
+  (asha, ravi) = (built.admin(), built.new_solver("ravi"))
+  for has_limits in [false, true] { exercise(edit server, asha, ravi, has_limits) }
 
-  joined = api.post_json<Session>("/join", `{"name":"ravi","password":"a long password"}`)
-  _ = api.request("/members/ravi/role", web.Request {
-    method: "PUT",
-    body: :json(`{"role":"solver"}`),
-  })
-
-  ravi = web.Client { site: web.site(url), auth: web.bearer_from_secret(copy joined.token, url) }
-  for has_limits in [false, true] { exercise(edit server, api, ravi, has_limits) }
-
-  if exec.stop(server, :term, 10s) is not :exited(0) { panic("the server didn't stop cleanly") }
+  built.stop(server, time_limit: 10s)
 }

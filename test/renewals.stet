@@ -22,7 +22,7 @@ fn send_keyed(solver: web.Client, method: Str, path: Url, body: Str, key: Str) -
 }
 
 fn main() {
-  server = built.start()
+  server = built.start(:one_gigabyte)
   (ravi, meera) = (built.new_solver("ravi"), built.new_solver("meera"))
   schedule =
     built.admin().post_json<Created>("/schedules", schedule_json(List.filled_by(16, shuttle)))

@@ -1,4 +1,5 @@
 // An upload with too many flights has to be told so, right up to the largest body that's allowed.
+// Run it with `stet test --thorough --scripts`, since a development build runs out of CPU time.
 import json { Json }
 import tasks
 import web
@@ -49,7 +50,7 @@ fn expect_refusal(planner: web.Client, upload: Str, status: Int, words: Str) {
 }
 
 fn main() {
-  server = built.start()
+  server = built.start(:one_gigabyte)
   asha = built.admin()
   for (flights_each, mebibytes) in [(600, 81), (700, 95)] {
     upload = upload_of(flights_each)
