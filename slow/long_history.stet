@@ -4,9 +4,9 @@
 //     PROGRAM=tmp/main PORT=8099 URL=http://127.0.0.1:8099 DATA=$(mktemp -d) \
 //       stet run slow/long_history.stet
 import json { Json }
-import time
 import web
 import /test/built { Created }
+import /test/uploads { Aircraft, AircraftType, Flight, schedule_json, shuttle_flight }
 
 const flights_each = 25_000
 const change_count = 200
@@ -14,38 +14,24 @@ const change_count = 200
 data Proposal is Json { routes: Map<Text, List<Text>> }
 data Accepted is Json { change: Int }
 
-fn type_json(name: Str, seats: Int) -> Text {
-  """
-    \{"name":"{name}","seats":{seats},"turnaround_minutes":0,"cost_per_departure":1,
-    "cost_per_minute":1,"cost_per_night_away":0,"maintenance_bases":[],
-    "maintenance_minutes":300,"max_nights_away":62}
-    """
-}
-
 // Both aircraft fly at the same times. The small one's first flights are too full for it.
-fn aircraft_json(name: Str) -> Text {
-  midnight = time.parse("2027-03-01T00:00:00+05:30") else panic("that's a time")
-  flights = List.filled_by(flights_each, leg => {
-    json.object()
-      .put("id", "{name}-{leg}")
-      .put("from", if leg % 2 == 0 { "DEL" } else { "BOM" })
-      .put("to", if leg % 2 == 0 { "BOM" } else { "DEL" })
-      .put("departs", midnight + 3m * leg)
-      .put("arrives", midnight + 3m * leg + 2m)
-      .put("demand", if name == "SMALL" and leg < change_count { 200 } else { 100 })
-      .put("fare", 5_000)
-      .finish()
+fn shuttle(name: Str) -> Aircraft {
+  flights = List.filled_by(flights_each, leg => Flight {
+    ..shuttle_flight("{name}-{leg}", leg, interval: 3m, takes: 2m),
+    demand: if name == "SMALL" and leg < change_count { 200 } else { 100 },
   })
 
-  "\{\"tail\":\"{name}\",\"type\":\"{name}\",\"starts_at\":\"DEL\",\"flights\":[{flights.join(",")}]}"
+  Aircraft { tail: name, type_name: name, starts_at: "DEL", flights }
 }
 
-fn schedule_json() -> Text {
-  """
-    \{"name":"Shuttle","first_day":"2027-03-01","days":62,
-    "types":[{type_json("SMALL", 180)},{type_json("LARGE", 230)}],
-    "aircraft":[{aircraft_json("SMALL")},{aircraft_json("LARGE")}]}
-    """
+fn two_shuttles() -> Text {
+  schedule_json(
+    [shuttle("SMALL"), shuttle("LARGE")],
+    [
+      AircraftType { name: "SMALL", seats: 180, turnaround_minutes: 0 },
+      AircraftType { name: "LARGE", seats: 230, turnaround_minutes: 0 },
+    ],
+  )
 }
 
 // Each round gives the large aircraft one more full flight, and swaps all of those that aren't.
@@ -59,7 +45,7 @@ fn flights_after(round: Int, own: Str, other: Str) -> List<Text> {
 fn main() {
   server = built.start(:whole_machine)
   api = built.admin()
-  schedule = api.post_json<Created>("/schedules", schedule_json()).id
+  schedule = api.post_json<Created>("/schedules", two_shuttles()).id
   for round in 0..change_count {
     given = api.post_json<Created>("/schedules/{schedule}/claims", `{}`)
     var routes = Map<Text, List<Text>>()

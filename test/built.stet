@@ -3,7 +3,6 @@
 import exec
 import json { Json }
 import settings
-import time
 import web
 
 pub data Created is Json { id: Text }
@@ -57,38 +56,4 @@ pub fn new_solver(name: Str) -> web.Client {
   })
 
   solver
-}
-
-// It departs this many minutes after the start of the first day, and takes an hour.
-pub fn flight_json(id: Str, from: Str, to: Str, departs: Int) -> Text {
-  midnight = time.parse("2027-03-01T00:00:00+05:30") else panic("that's a time")
-  json.object()
-    .put("id", id)
-    .put("from", from)
-    .put("to", to)
-    .put("departs", midnight + 1m * departs)
-    .put("arrives", midnight + 1m * departs + 1h)
-    .put("demand", 100)
-    .put("fare", 5_000)
-    .finish()
-}
-
-pub fn aircraft_json(tail: Str, starts_at: Str, flights: [Text]) -> Text {
-  json.object()
-    .put("tail", tail)
-    .put("type", "A")
-    .put("starts_at", starts_at)
-    .raw_list("flights", flights)
-    .finish()
-}
-
-// A schedule of 62 days, whose one type needs no maintenance.
-pub fn schedule_json(fleet: [Text]) -> Text {
-  """
-    \{"name":"Test","first_day":"2027-03-01","days":62,
-    "types":[\{"name":"A","seats":180,"turnaround_minutes":30,"cost_per_departure":1,
-    "cost_per_minute":1,"cost_per_night_away":0,"maintenance_bases":[],
-    "maintenance_minutes":300,"max_nights_away":62}],
-    "aircraft":[{fleet.join(",")}]}
-    """
 }

@@ -3,35 +3,36 @@
 import random { Rng }
 import tasks
 import web
-import ./built { Claims, Created, aircraft_json, flight_json, schedule_json }
+import ./built { Claims, Created }
+import ./uploads { Aircraft, Flight, flight, schedule_json }
 
 const monday: [u8] = embed "../examples/monday.json"
 
 // It flies at random times between two airports of its own, but VT-0 and VT-1 both start at MAA.
-fn apart(number: Int, edit rng: Rng) -> Text {
+fn apart(number: Int, edit rng: Rng) -> Aircraft {
   var slots = List.filled_by(62 * 12, slot => slot)
   rng.shuffle(edit slots)
   starts_at = if number < 2 { "MAA" } else { "A{number}" }
-  var at = copy starts_at, flights = List<Text>()
+  var at = copy starts_at, flights = List<Flight>()
   for leg, slot in slots[..50].sorted() {
     to = if leg % 2 == 0 { "B{number}" } else { "A{number}" }
-    flights.push(flight_json("F{number}-{leg}", at, to, 120 * slot + rng.below(30)))
+    flights.push(flight("F{number}-{leg}", at, to, 2h * slot + 1m * rng.below(30)))
     at = to
   }
 
-  aircraft_json("VT-{number}", starts_at, flights)
+  Aircraft { tail: "VT-{number}", starts_at, flights }
 }
 
 // It calls at DEL for 30 minutes, 80 minutes after the one before it.
-fn in_turn(number: Int) -> Text {
-  var at = "A{number}", flights = List<Text>()
+fn in_turn(number: Int) -> Aircraft {
+  var at = "A{number}", flights = List<Flight>()
   for leg in 0..50 {
     to = if leg == 25 { "DEL" } else if leg % 2 == 0 { "B{number}" } else { "A{number}" }
-    flights.push(flight_json("F{number}-{leg}", at, to, 80 * number + 90 * leg))
+    flights.push(flight("F{number}-{leg}", at, to, 80m * number + 90m * leg))
     at = to
   }
 
-  aircraft_json("VT-{number}", "A{number}", flights)
+  Aircraft { tail: "VT-{number}", starts_at: "A{number}", flights }
 }
 
 fn claim_the_pair(ravi: web.Client, schedule: Str) -> Text {

@@ -3,9 +3,9 @@
 import exec
 import json { Json }
 import tasks
-import time
 import web
 import ./built
+import ./uploads { Aircraft, AircraftType, midnight, schedule_json }
 
 const aircraft_count = 1_000
 const flights_each = 50
@@ -14,11 +14,11 @@ const solver_count = 4
 const claims_each = 25
 
 data Uploaded is Json { id: Text, cost: Int }
-data Flight is Json { id: Text, pinned: Bool }
+data ShownFlight is Json { id: Text, pinned: Bool }
 data Model is Json { seats: Int }
-data Aircraft { tail: Text, model: Model }
-Aircraft is Json { model as "type" }
-data Route is Json { aircraft: Aircraft, flights: List<Flight> }
+data ShownAircraft { tail: Text, model: Model }
+ShownAircraft is Json { model as "type" }
+data Route is Json { aircraft: ShownAircraft, flights: List<ShownFlight> }
 data Routes is Json { id: Text, cost: Int, routes: List<Route> }
 data Proposal is Json { routes: Map<Text, List<Text>> }
 data Change is Json { saving: Int }
@@ -39,67 +39,63 @@ fn longest(code: Str) -> Text { code.pad_start(32, 'X') }
 // Type 0 is the small one, and type 1 the large one. No aircraft has the others.
 fn type_name(number: Int) -> Text { longest("T{number}") }
 
-fn type_json(number: Int, has_limits: Bool) -> Text {
-  var model = json.object()
-    .put("name", type_name(number))
-    .put("seats", if number == 0 { 180 } else { 230 })
-    .put("turnaround_minutes", 30)
-    .put("cost_per_departure", 50_000)
-    .put("cost_per_minute", 3_000)
-    .put("cost_per_night_away", 20_000)
-    .put("maintenance_bases", ["DEL"])
-    .put("maintenance_minutes", 300)
-    .put("max_nights_away", 1)
-  if has_limits {
-    barred = List.filled_by(100, index => longest("SHORT{index}"))
-    model = model.put("barred_airports", barred).put("max_flight_minutes", 120)
+fn aircraft_type(number: Int, has_limits: Bool) -> AircraftType {
+  var model = AircraftType {
+    name: type_name(number),
+    seats: if number == 0 { 180 } else { 230 },
+    cost_per_departure: 50_000,
+    cost_per_minute: 3_000,
+    cost_per_night_away: 20_000,
+    maintenance_bases: ["DEL"],
+    max_nights_away: 1,
   }
 
-  model.finish()
+  if has_limits {
+    model.barred_airports = List.filled_by(100, index => longest("SHORT{index}"))
+    model.max_flight_minutes = 120
+  }
+
+  model
 }
 
 // Each aircraft flies out of Delhi one day, and back the next. The small ones have full flights.
-fn aircraft_json(number: Int, flight_count: Int, has_limits: Bool) -> Text {
-  first_morning = time.parse("2027-03-01T07:00:00+05:30") else panic("that's a time")
+fn out_and_back(number: Int, flight_count: Int, has_limits: Bool) -> Aircraft {
   is_small = number % 2 == 0
   outstation = "OUT{number % 80}"
   allowed = List.filled_by(8, type_name)
   flights = List.filled_by(flight_count, day => {
-    departs = first_morning + 24h * day + 1m * (number % 600)
-    var flight = json.object()
-      .put("id", "F{number}-{day}-".pad_end(32, 'X'))
-      .put("from", if day % 2 == 0 { "DEL" } else { outstation })
-      .put("to", if day % 2 == 0 { outstation } else { "DEL" })
-      .put("departs", departs)
-      .put("arrives", departs + 2h)
-      .put("demand", if is_small { 200 } else { 100 })
-      .put("fare", 5_000)
+    id = "F{number}-{day}-".pad_end(32, 'X')
+    (from, to) = if day % 2 == 0 { ("DEL", outstation[..]) } else { (outstation[..], "DEL") }
+    var leg = uploads.flight(id, from, to, departs: 24h * day + 7h + 1m * (number % 600), takes: 2h)
+    leg.demand = if is_small { 200 } else { 100 }
     if has_limits {
-      flight = flight.put("allowed_types", allowed).put("pinned", day >= flights_each - pinned_each)
+      leg.allowed_types = allowed
+      leg.pinned = day >= flights_each - pinned_each
     }
 
-    flight.finish()
+    leg
   })
 
-  var aircraft = json.object()
-    .put("tail", "VT-{number}")
-    .put("type", type_name(number % 2))
-    .put("starts_at", "DEL")
-    .raw_list("flights", flights)
-  if has_limits {
-    aircraft = aircraft.put("ends_at", "DEL").put("ends_by", first_morning + 24h * flights_each)
+  var aircraft = Aircraft {
+    tail: "VT-{number}",
+    type_name: type_name(number % 2),
+    starts_at: "DEL",
+    flights,
   }
 
-  aircraft.finish()
+  if has_limits {
+    aircraft.ends_at = "DEL"
+    aircraft.ends_by = midnight + 24h * flights_each + 7h
+  }
+
+  aircraft
 }
 
 // With limits, it also has as many types as it may, and is indented.
-fn schedule_json(fleet: [Text], has_limits: Bool) -> Text {
+fn upload_of(fleet: [Aircraft], has_limits: Bool) -> Text {
   types =
-    List.filled_by(if has_limits { 1_000 } else { 2 }, number => type_json(number, has_limits))
-  schedule = """
-    \{"name":"Largest","first_day":"2027-03-01","days":62,"keep_ends":{has_limits},"types":[{types.join(",")}],"aircraft":[{fleet.join(",")}]}
-    """
+    List.filled_by(if has_limits { 1_000 } else { 2 }, number => aircraft_type(number, has_limits))
+  schedule = schedule_json(fleet, types, keep_ends: has_limits)
   if has_limits { json.pretty(schedule) } else { schedule }
 }
 
@@ -175,8 +171,8 @@ fn hoard_and_free(planner: web.Client, ravi: web.Client, schedule: Str) {
 // Uploads the schedule, improves it, kills the server, and checks what was saved.
 fn exercise(edit server: exec.Child, api: web.Client, ravi: web.Client, has_limits: Bool) {
   var fleet =
-    List.filled_by(aircraft_count, number => aircraft_json(number, flights_each, has_limits))
-  uploaded = api.post_json<Uploaded>("/schedules", schedule_json(fleet, has_limits))
+    List.filled_by(aircraft_count, number => out_and_back(number, flights_each, has_limits))
+  uploaded = api.post_json<Uploaded>("/schedules", upload_of(fleet, has_limits))
   swaps = tasks.map_index(solver_count, _ => solve(api, uploaded.id)).sum()
   if swaps == 0 { panic("nothing was improved") }
   hoard_and_free(api, ravi, uploaded.id)
@@ -196,8 +192,8 @@ fn exercise(edit server: exec.Child, api: web.Client, ravi: web.Client, has_limi
     panic("a flight was lost or repeated")
   }
 
-  fleet[0] = aircraft_json(0, flights_each + 1, has_limits)
-  too_large = schedule_json(fleet, has_limits)
+  fleet[0] = out_and_back(0, flights_each + 1, has_limits)
+  too_large = upload_of(fleet, has_limits)
   :response(refusal) = api.send("/schedules", web.Request {
     method: "POST",
     body: :json(too_large),

@@ -1,16 +1,13 @@
 // A solver that renews on a timer, with a new key each time, mustn't fill the memory that other
 // solvers' retries need.
 import web
-import ./built { Claims, Created, aircraft_json, flight_json, schedule_json }
+import ./built { Claims, Created }
+import ./uploads { Aircraft, schedule_json, shuttle_flight }
 
 // A month of six flights a day.
-fn shuttle(number: Int) -> Text {
-  flights = List.filled_by(186, leg => {
-    (from, to) = if leg % 2 == 0 { ("DEL", "BOM") } else { ("BOM", "DEL") }
-    flight_json("F{number}-{leg}", from, to, 240 * leg)
-  })
-
-  aircraft_json("VT-{number}", "DEL", flights)
+fn shuttle(number: Int) -> Aircraft {
+  flights = List.filled_by(186, leg => shuttle_flight("F{number}-{leg}", leg, interval: 4h))
+  Aircraft { tail: "VT-{number}", starts_at: "DEL", flights }
 }
 
 fn send_keyed(solver: web.Client, method: Str, path: Url, body: Str, key: Str) -> List<u8> {

@@ -3,7 +3,8 @@
 import json { Json }
 import tasks
 import web
-import ./built { Created, aircraft_json, flight_json, schedule_json }
+import ./built { Created }
+import ./uploads { Aircraft, schedule_json, shuttle_flight }
 
 data Schedules is Json { schedules: List<Created> }
 
@@ -11,20 +12,20 @@ data Schedules is Json { schedules: List<Created> }
 fn upload_of(flights_each: Int) -> Text {
   schedule_json(List.filled_by(1_000, number => {
     flights = List.filled_by(flights_each, leg => {
-      (from, to) = if leg % 2 == 0 { ("DEL", "BOM") } else { ("BOM", "DEL") }
-      flight_json("F{number}-{leg}".pad_end(10, 'X'), from, to, 120 * leg)
+      shuttle_flight("F{number}-{leg}".pad_end(10, 'X'), leg, interval: 2h)
     })
 
-    aircraft_json("VT-{number}", "DEL", flights)
+    Aircraft { tail: "VT-{number}", starts_at: "DEL", flights }
   }))
 }
 
 // As many of this flight as fit in 96 MiB, shared among the aircraft.
 fn filled_with(flight: Str, aircraft_count: Int) -> Text {
-  room =
-    (96 << 20) - schedule_json([]).size - aircraft_count * (aircraft_json("A", "A", []).size + 1)
-  flights = List.filled(room / aircraft_count / (flight.size + 1), copy flight)
-  schedule_json(List.filled(aircraft_count, aircraft_json("A", "A", flights)))
+  empty =
+    schedule_json(List.filled(aircraft_count, Aircraft { tail: "A", starts_at: "A", flights: [] }))
+  room = (96 << 20) - empty.size
+  flights = List.filled(room / aircraft_count / (flight.size + 1), flight).join(",")
+  empty.replace(`"flights":[]`, "\"flights\":[{flights}]")
 }
 
 // Flights from the shortest to the longest, with the lists that take the most memory for their
@@ -60,8 +61,8 @@ fn main() {
 
   // Two at once have to fit in the server's gigabyte too.
   for flight in kinds_of_flight() {
-    uploads = [filled_with(flight, 1), filled_with(flight, 1_000)]
-    _ = tasks.map_index(2, index => expect_refusal(asha, uploads[index], 422, "too_many_flights"))
+    bodies = [filled_with(flight, 1), filled_with(flight, 1_000)]
+    _ = tasks.map_index(2, index => expect_refusal(asha, bodies[index], 422, "too_many_flights"))
   }
 
   // A malformed upload is refused as that, wherever the fault is and however many flights it has.
