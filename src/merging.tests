@@ -47,6 +47,30 @@ test "a refused proposal changes nothing, and can be mended" {
   })
 }
 
+test "a proposal's faults are found in order: its body, its claim, its aircraft, then its flights" {
+  with_server(() => {
+    ravi = appoint("ravi", "solver")
+    expect ravi.post("/claims/unknown/proposal", `{"routes":5}`).status() == 400
+    expect ravi.post("/claims/unknown/proposal", `{"routes":{}}`).status() == 404
+
+    path = path_of(claim_in(ravi, uploaded_path(admin(), monday())))
+    for (routes, code, details) in [
+      (`"VT-AAA":["XY999"],"VT-CCC":[]`, "unclaimed_aircraft", `{"aircraft":"VT-CCC"}`),
+      (`"VT-AAA":["XY999"]`, "unclaimed_flight", `{"flight":"XY999"}`),
+      (`"VT-AAA":["XY102"]`, "flight_dropped", `{"flight":"XY101"}`),
+      (
+        `"VT-AAA":["XY102","XY101"]`,
+        "wrong_airport",
+        `{"aircraft":"VT-AAA","flight":"XY102","airport":"DEL"}`,
+      ),
+    ] {
+      refused = ravi.post("{path}/proposal", "\{\"routes\":\{{routes}}}")
+      expect refused.status() == 422 and refused.text_at("error") == code
+      expect refused.json_at("details") == details
+    }
+  })
+}
+
 test "a proposal that costs more is refused, with both prices" {
   with_server(() => {
     (schedule, ravi) = (uploaded_path(admin(), monday()), appoint("ravi", "solver"))

@@ -39,6 +39,29 @@ test "a planner or an admin sees who holds which aircraft" {
   })
 }
 
+// The names of the fields in each entry of a list of claims.
+fn fields_in(page: Reply) -> List<Text> {
+  entries = json.decode<List<Map<Text, json.RawJson>>>(page.json_at("claims"))
+  entries.map(entry => entry.keys().join(" "))
+}
+
+test "a planner who becomes a solver keeps their claim, and each list has its own fields" {
+  with_server(() => {
+    (asha, priya, ravi) = (admin(), appoint("priya", "planner"), appoint("ravi", "solver"))
+    schedule = uploaded_path(asha, hub(6))
+    four = claim_in(priya, schedule)
+    expect tails_in(four).size == 4
+    expect give_role(asha, "priya", "solver").status() == 200
+    expect priya.get(path_of(four)).body == four.body
+    expect (tails_in(four) + tails_in(claim_in(ravi, schedule))).sorted()
+      == tails_in(asha.get(schedule))
+
+    expect fields_in(priya.get("/claims")) == ["id schedule held_until aircraft"]
+    entry = "id solver held_until holding aircraft"
+    expect fields_in(asha.get("{schedule}/claims")) == [entry, entry]
+  })
+}
+
 test "others are refused the list, whether or not the schedule exists" {
   with_server(() => {
     (priya, ravi, meera) = appoint_team()

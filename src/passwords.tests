@@ -41,6 +41,21 @@ test "a new password ends the earlier one and its tokens, and keeps the role and
   })
 }
 
+test "logging out ends one token, and a change of password can't be retried with the other" {
+  with_server(() => {
+    (leaving, staying) = (appoint("ravi", "solver"), log_in("ravi"))
+    expect leaving.post("/logout", "").status() == 204
+    expect leaving.get("/claims").status() == 401 and staying.get("/claims").status() == 200
+
+    // The new password is checked before the old one is.
+    expect is_bad_password(change_password(staying, "a wrong password", "short"), 400)
+    keyed = staying.with_header("idempotency-key", "k")
+    expect change_password(keyed, "ravi password", another).status() == 200
+    expect change_password(keyed, "ravi password", another).status() == 401
+    expect enter("/login", "ravi", another).status() == 200
+  })
+}
+
 test "a restart doesn't bring back the first ADMIN_PASSWORD" {
   with_server(() => {
     expect change_password(admin(), "asha password", another).status() == 200

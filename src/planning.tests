@@ -3,8 +3,8 @@ import server/scenarios { TestClient, anonymous, becomes_true, kill, start, stor
 import ./fleet { AircraftType }
 import ./samples { a320, flight, march }
 import ./scenes {
-  admin, appoint, claim_in, monday, monday_cost, path_of, swap, swap_saving, uploaded_path,
-  with_server,
+  admin, appoint, claim_in, keeping_ends, monday, monday_cost, path_of, swap, swap_saving,
+  uploaded_path, with_server,
 }
 import ./state { max_changes_removed }
 import ./upload { UploadedAircraft }
@@ -111,6 +111,44 @@ test "a value that's out of range is refused, with its place" {
       reply = planner.post("/schedules", monday().replace(right, wrong))
       expect reply.status() == 400 and reply.text_at("field") == field
     }
+  })
+}
+
+test "an upload has its days, some aircraft, no unknown field and a name of up to 200 letters" {
+  with_server(() => {
+    planner = admin()
+    for (given, field) in [
+      (monday().replace(`"days": 1,`, ""), "days"),
+      (monday().cut_text(`"aircraft":`).0 + `"aircraft": []}`, "aircraft"),
+      (monday().replace("A Monday in March", "क".repeat(201)), "name"),
+    ] {
+      reply = planner.post("/schedules", given)
+      expect reply.status() == 400 and reply.text_at("field") == field
+    }
+
+    unknown = planner.post("/schedules", keeping_ends(monday()).replace("keep_ends", "keep_end"))
+    expect unknown.status() == 400 and unknown.text_at("field") == "keep_end"
+    expect unknown.text_at("error") == "unknown_name"
+
+    longest = "क".repeat(200)
+    expect planner.post("/schedules", monday().replace("A Monday in March", longest)).status()
+      == 201
+    listed = planner.get("/schedules")
+    expect listed.int_at("schedules.size") == 1 and listed.text_at("schedules.0.name") == longest
+  })
+}
+
+test "a flight may last a whole day, and land after the last one" {
+  with_server(() => {
+    planner = admin()
+    longest = monday()
+      .replace("2027-03-01T07:00", "2027-03-01T23:59")
+      .replace("2027-03-01T09:20", "2027-03-02T23:59")
+    uploaded = planner.post("/schedules", longest)
+    expect uploaded.status() == 201 and uploaded.int_at("cost") == 7_025_000
+
+    refusal = planner.post("/schedules", longest.replace("2027-03-02T23:59", "2027-03-03T00:00"))
+    expect refusal.status() == 400 and refusal.text_at("field") == "aircraft[2].flights[0]"
   })
 }
 

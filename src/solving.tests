@@ -7,6 +7,12 @@ import ./scenes {
 
 with scenarios
 
+fn schedules_in(page: scenarios.Reply) -> List<Text> {
+  List.filled_by(page.int_at("schedules.size"), index => {
+    "/schedules/{page.text_at("schedules.{index}.id")}"
+  })
+}
+
 test "solvers see which schedules there are, and newcomers don't" {
   with_server(() => {
     _ = uploaded_path(admin(), monday())
@@ -15,6 +21,20 @@ test "solvers see which schedules there are, and newcomers don't" {
     expect listed.int_at("schedules.size") == 2 and not listed.contains("cost")
     expect "/schedules/{listed.text_at("schedules.0.id")}" == newer
     expect sign_up("nita").get("/schedules").status() == 403
+  })
+}
+
+test "schedules come in pages of 50, or of 1 to 200, newest first" {
+  with_server(() => {
+    (asha, ravi) = (admin(), appoint("ravi", "solver"))
+    newest_first = List.filled_by(51, _ => uploaded_path(asha, monday())).reversed()
+    first = ravi.get("/schedules")
+    expect schedules_in(first) == newest_first[..50]
+    second = ravi.get("/schedules?from={first.text_at("next")}")
+    expect schedules_in(second) == newest_first[50..] and not second.body.contains("next")
+
+    expect schedules_in(ravi.get("/schedules?limit=200")) == newest_first
+    for limit in [0, 201] { expect ravi.get("/schedules?limit={limit}").status() == 400 }
   })
 }
 
@@ -103,5 +123,23 @@ test "a solver has at most 50 open claims" {
     expect claim_in(ravi, schedule, size: 2).text_at("error") == "too_many_claims"
     expect ravi.delete(paths[0]).status() == 204
     expect claim_in(ravi, schedule, size: 2).status() == 201
+  })
+}
+
+test "the 50 are counted over all schedules, and only once a group is found" {
+  with_server(() => {
+    (asha, ravi) = (admin(), appoint("ravi", "solver"))
+    schedules = List.filled_by(51, _ => uploaded_path(asha, monday()))
+    for schedule in schedules[..50] { expect claim_in(ravi, schedule).status() == 201 }
+
+    taken = claim_in(ravi, schedules[0])
+    expect taken.status() == 409 and taken.text_at("error") == "nothing_to_claim"
+    too_many = claim_in(ravi, schedules[50])
+    expect too_many.status() == 409
+    expect too_many.body
+      == `{"error":"too_many_claims","message":"You have 50 open claims. Release one first.","details":{}}`
+
+    expect asha.delete(schedules[0]).status() == 204
+    expect claim_in(ravi, schedules[50]).status() == 201
   })
 }

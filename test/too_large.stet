@@ -9,15 +9,17 @@ import ./uploads { Aircraft, schedule_json, shuttle_flight }
 data Schedules is Json { schedules: List<Created> }
 
 // 1,000 aircraft with this many flights each.
-fn upload_of(flights_each: Int) -> Text {
-  schedule_json(List.filled_by(1_000, number => {
+fn fleet_of(flights_each: Int) -> List<Aircraft> {
+  List.filled_by(1_000, number => {
     flights = List.filled_by(flights_each, leg => {
       shuttle_flight("F{number}-{leg}".pad_end(10, 'X'), leg, interval: 2h)
     })
 
     Aircraft { tail: "VT-{number}", starts_at: "DEL", flights }
-  }))
+  })
 }
+
+fn upload_of(flights_each: Int) -> Text { schedule_json(fleet_of(flights_each)) }
 
 // As many of this flight as fit in 96 MiB, shared among the aircraft.
 fn filled_with(flight: Str, aircraft_count: Int) -> Text {
@@ -50,6 +52,25 @@ fn expect_refusal(planner: web.Client, upload: Str, status: Int, words: Str) {
   }
 }
 
+// A flight that's listed twice counts twice. Only a 400 comes ahead of `too_many_flights`.
+fn repeat_the_last_flight(planner: web.Client) {
+  var fleet = fleet_of(50)
+  fleet[999].flights.push(fleet[999].flights[49])
+  one_over = schedule_json(fleet)
+  expect_refusal(
+    planner,
+    one_over,
+    422,
+    `{"error":"too_many_flights","message":"A schedule can't have more than 50,000 flights.","details":{}}`,
+  )
+  for (wrong, field) in [(`"days":62,"keep_ends":"yes"`, "keep_ends"), (`"days":63`, "days")] {
+    expect_refusal(planner, one_over.replace(`"days":62`, wrong), 400, "\"field\":\"{field}\"")
+  }
+
+  _ = fleet[999].flights.remove(0)
+  expect_refusal(planner, schedule_json(fleet), 422, `"error":"repeated"`)
+}
+
 fn main() {
   server = built.start(:one_gigabyte)
   asha = built.admin()
@@ -73,6 +94,7 @@ fn main() {
 
   unknown = upload_of(700).replace(`"id":"F999-699XX"`, `"gate":1,"id":"F999-699XX"`)
   expect_refusal(asha, unknown, 400, "unknown_name")
+  repeat_the_last_flight(asha)
 
   if not asha.get_json<Schedules>("/schedules").schedules.is_empty() {
     panic("a refused upload was saved")
