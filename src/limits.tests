@@ -6,7 +6,7 @@ import ./scenes {
   admin, claim_in, keeping_ends, limited, monday, monday_cost, path_of, swap, tails_in,
   uploaded_path, with_server,
 }
-import ./upload { Upload, UploadedAircraft }
+import ./upload_body { Upload, UploadedAircraft }
 
 with scenarios
 

@@ -8,7 +8,7 @@ import ./model {
 import ./scenes {
   appoint, claim_in, path_of, paths_in, renew, tails_in, uploaded_path, with_server,
 }
-import ./upload { Upload, UploadedAircraft }
+import ./upload_body { Upload, UploadedAircraft }
 
 with scenarios
 

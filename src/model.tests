@@ -4,7 +4,7 @@ import random { Rng }
 import ./calendar { Time }
 import ./fleet { AircraftType, Flight }
 import ./samples { a320, at, march }
-import ./upload { Upload, UploadedAircraft }
+import ./upload_body { Upload, UploadedAircraft }
 
 const days = 3
 

@@ -11,7 +11,8 @@ import ./fleet { Tail }
 import ./paging
 import ./roles { Planner }
 import ./state { Change, database, Move, State }
-import ./upload { Outline, Upload }
+import ./upload
+import ./upload_body { Outline, Upload }
 import ./views { RouteView }
 
 pub fn add_routes(edit router: http.Router<Text>) {
@@ -40,7 +41,7 @@ fn add_schedule(
 ) -> Response {
   outline.check_size()
   given = whole.read()
-  routes = request.compute(() => given.routes())
+  routes = request.compute(() => upload.routes_of(given))
   database.write(request, planner, (state, tx) => {
     id = tx.new_id()
     cost = state.add_schedule(id, given.name, given.period(), routes, tx.now, given.keep_ends)

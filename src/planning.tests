@@ -7,7 +7,7 @@ import ./scenes {
   uploaded_path, with_server,
 }
 import ./state { max_changes_removed }
-import ./upload { UploadedAircraft }
+import ./upload_body { UploadedAircraft }
 
 with scenarios
 

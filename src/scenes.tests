@@ -3,7 +3,7 @@ import json { Json }
 import server/scenarios { Reply, TestClient, anonymous, as_user }
 import ./main
 import ./samples
-import ./upload { Upload, UploadedAircraft }
+import ./upload_body { Upload, UploadedAircraft }
 
 pub fn with_server(scene: fn()) {
   scenarios.run(main.main, settings: ["ADMIN_NAME=asha", "ADMIN_PASSWORD=asha password"], scene)

@@ -1,82 +1,13 @@
 // Turns what a planner uploads into a plan, or refuses it.
 import error
-import json { Json }
-import ./calendar { Days, FirstDay, Period, Time }
-import ./fleet { Aircraft, AircraftType, Airport, Code, Flight, Nights, Tail }
+import ./calendar { Period }
+import ./fleet { Aircraft, AircraftType, Code }
 import ./refusals { refuse }
 import ./route { has_distinct_ids, has_no_overdue_start, is_workable, Route }
-import ./state { ScheduleName }
-
-pub const max_aircraft = 1_000
-pub const max_flights = 50_000
-
-pub data UploadedAircraft<F = Flight> {
-  tail: Tail,
-  type_name: Code,
-  starts_at: Airport,
-  ready: Time? = none,  // If it's later than the schedule's start.
-  nights_away: Nights = 0,
-  ends_at: Airport? = none,
-  ends_by: Time? = none,
-  flights: List<F>,
-}
-
-pub UploadedAircraft<F: Json> is Json { type_name as "type" }
-
-pub type Types = List<AircraftType>
-  where it.size <= max_aircraft, "can't have more than 1,000 types"
-
-pub type Fleet<F = Flight> = List<UploadedAircraft<F>>
-  where 1 <= it.size <= max_aircraft, "must have 1 to 1,000 aircraft"
-
-pub data Upload {
-  name: ScheduleName,
-  first_day: FirstDay,
-  days: Days,
-  types: Types,
-  aircraft: Fleet,
-  keep_ends: Bool = false,
-}
-
-pub Upload is Json
-
-// A flight that was read, found to be well formed, and thrown away.
-pub data Discarded {}
-
-pub Discarded is StandIn {
-  fn stand_in(self) -> Flight { panic("a discarded flight is never written") }
-  fn from_stand_in(take _flight: Flight) -> Discarded? { Discarded {} }
-}
-
-// An Upload that doesn't keep its flights. The largest body can hold more of them than a request's
-// memory can, so it's read as this first. With the same fields, it's refused for the same faults.
-pub data Outline {
-  name: ScheduleName,
-  first_day: FirstDay,
-  days: Days,
-  types: Types,
-  aircraft: Fleet<Discarded>,
-  keep_ends: Bool = false,
-}
-
-pub Outline is Json
-
-pub fn Outline.check_size(self) {
-  claim succeeds == (@aircraft.sum(given => given.flights.size) <= 50_000)
-
-  check_flight_count(@aircraft.sum(given => given.flights.size))
-}
-
-fn check_flight_count(count: Int) {
-  if count > max_flights {
-    fail refuse(422, "too_many_flights", "A schedule can't have more than 50,000 flights.")
-  }
-}
-
-pub fn Upload.period(self) -> Period { Period { first_day: @first_day, days: @days } }
+import ./upload_body { Upload, UploadedAircraft }
 
 // The aircraft that the planner described, if `model` is its type.
-spec fn Upload.described(self, given: UploadedAircraft, model: AircraftType) -> Aircraft {
+spec fn described(upload: Upload, given: UploadedAircraft, model: AircraftType) -> Aircraft {
   UploadedAircraft {
     tail,
     type_name: _,
@@ -92,58 +23,60 @@ spec fn Upload.described(self, given: UploadedAircraft, model: AircraftType) -> 
     tail,
     model,
     starts_at,
-    ready: ready else @period().start(),
+    ready: ready else upload.period().start(),
     nights_away,
     ends_at,
     ends_by,
   }
 }
 
-spec fn Upload.is_route_of(self, given: UploadedAircraft, route: Route) -> Bool {
+spec fn is_route_of(upload: Upload, given: UploadedAircraft, route: Route) -> Bool {
   model = route.aircraft.model
-  @types.has(model)
+  upload.types.has(model)
     and model.name == given.type_name
-    and route.aircraft == @described(given, model)
+    and route.aircraft == described(upload, given, model)
     and route.flights == given.flights
-    and route.period == Period { first_day: @first_day, days: @days }
+    and route.period == Period { first_day: upload.first_day, days: upload.days }
 }
 
-spec fn Upload.can_fly(self, given: UploadedAircraft) -> Bool {
-  (every flight in given.flights { @period().has(flight.departs) }) and any model in @types {
-    model.name == given.type_name
-      and given.nights_away <= model.max_nights_away
-      and is_workable(@described(given, model), given.flights, @period())
-  }
+spec fn can_fly(upload: Upload, given: UploadedAircraft) -> Bool {
+  (every flight in given.flights { upload.period().has(flight.departs) })
+    and any model in upload.types {
+      model.name == given.type_name
+        and given.nights_away <= model.max_nights_away
+        and is_workable(described(upload, given, model), given.flights, upload.period())
+    }
 }
 
-spec fn Upload.allows_only_listed_types(self) -> Bool {
-  every given in @aircraft {
+spec fn allows_only_listed_types(upload: Upload) -> Bool {
+  every given in upload.aircraft {
     every flight in given.flights {
       if flight.allowed_types is some(names) {
         every name in names {
-          any model in @types { model.name == name }
+          any model in upload.types { model.name == name }
         }
       }
     }
   }
 }
 
-spec fn Upload.is_acceptable(self) -> Bool {
-  @aircraft.sum(given => given.flights.size) <= 50_000
-    and are_distinct(flight_ids(@aircraft))
-    and are_distinct(@aircraft.map(given => given.tail))
-    and are_distinct(@types.map(model => model.name))
-    and @allows_only_listed_types()
-    and every given in @aircraft { @can_fly(given) }
+spec fn is_acceptable(upload: Upload) -> Bool {
+  upload.aircraft.sum(given => given.flights.size) <= 50_000
+    and are_distinct(flight_ids(upload.aircraft))
+    and are_distinct(upload.aircraft.map(given => given.tail))
+    and are_distinct(upload.types.map(model => model.name))
+    and allows_only_listed_types(upload)
+    and every given in upload.aircraft { can_fly(upload, given) }
 }
 
 // Returns each aircraft's route, in the upload's order.
-pub fn Upload.routes(self) -> List<Route> {
+pub fn routes_of(upload: Upload) -> List<Route> {
   // Every workable upload is accepted, and nothing else is.
-  claim succeeds == @is_acceptable()
+  claim succeeds == is_acceptable(upload)
   claim if succeeds {
-    result.size == @aircraft.size
-      and every index in 0..result.size { @is_route_of(@aircraft[index], result[index]) }
+    result.size == upload.aircraft.size and every index in 0..result.size {
+      is_route_of(upload, upload.aircraft[index], result[index])
+    }
   }
 
   // No aircraft has two routes, and no flight is flown twice.
@@ -153,15 +86,16 @@ pub fn Upload.routes(self) -> List<Route> {
   // No aircraft is past its limit of nights away before the schedule begins.
   claim if succeeds { has_no_overdue_start(result) }
 
-  ids = flight_ids(@aircraft)
-  check_flight_count(ids.size)
-  refuse_repeats(ids, "flight")
-  refuse_repeats(@aircraft.map(given => given.tail), "aircraft")
-  refuse_repeats(@types.map(model => model.name), "type")
-  @check_allowed_types()
+  // A request's outline has passed this already, but only so that the body fits in memory. Checking
+  // it here, which takes one addition for each aircraft, makes the limit hold for any caller.
+  upload.check_size()
+  refuse_repeats(flight_ids(upload.aircraft), "flight")
+  refuse_repeats(upload.aircraft.map(given => given.tail), "aircraft")
+  refuse_repeats(upload.types.map(model => model.name), "type")
+  check_allowed_types(upload)
 
   var routes = List<Route>()
-  for given in @aircraft { routes.push(@route_of(given)) }
+  for given in upload.aircraft { routes.push(route_of(upload, given)) }
 
   routes
 }
@@ -170,11 +104,11 @@ fn unknown_type(name: Str) -> error.Error {
   refuse(422, "unknown_type", `There's no type {type}.`, [("type", name)])
 }
 
-fn Upload.check_allowed_types(self) {
-  claim succeeds == @allows_only_listed_types()
+fn check_allowed_types(upload: Upload) {
+  claim succeeds == allows_only_listed_types(upload)
 
-  listed = Set.of(@types.map(model => model.name))
-  for given in @aircraft {
+  listed = Set.of(upload.types.map(model => model.name))
+  for given in upload.aircraft {
     for flight in given.flights {
       names = flight.allowed_types else continue
       if names.first_where(name => not listed.has(name)) is some(name) { fail unknown_type(name) }
@@ -182,13 +116,13 @@ fn Upload.check_allowed_types(self) {
   }
 }
 
-fn Upload.route_of(self, given: UploadedAircraft) -> Route {
-  proved require are_distinct(@types.map(model => model.name))
-  claim succeeds == @can_fly(given)
-  claim if succeeds { @is_route_of(given, result) }
+fn route_of(upload: Upload, given: UploadedAircraft) -> Route {
+  proved require are_distinct(upload.types.map(model => model.name))
+  claim succeeds == can_fly(upload, given)
+  claim if succeeds { is_route_of(upload, given, result) }
 
-  period = @period()
-  model = @types.first_where(model => model.name == given.type_name)
+  period = upload.period()
+  model = upload.types.first_where(model => model.name == given.type_name)
     else fail unknown_type(given.type_name)
   if given.flights.first_where(flight => not period.has(flight.departs)) is some(stray) {
     fail refuse(422, "outside_period", `{flight} doesn't depart on one of the schedule's days.`, [
