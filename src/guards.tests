@@ -16,23 +16,35 @@ fn large(flights: [Flight]) -> Route {
 
 const today = Moment.epoch()
 
-// Returns the first rule that this edit breaks, in a plan whose two aircraft have the wrong
-// flights.
-fn broken_rule(make_edit: fn(edit State), role: Role = :solver) -> Text? {
-  var before = State {}
-  _ = before.add_schedule("s", "Test", march(1), [small([full()]), large([empty()])], today)
-  before.changes.insert(("s", 1), Change {
-    at: today,
-    solver: "ravi",
-    saving: 1,
-    cost: 1,
-    moves: [],
-  })
-
-  var after = copy before, tx = saved_state.fake_tx("ravi", today, role.rank)
+// Returns the first rule that this edit breaks.
+fn broken_rule(
+  make_edit: fn(edit State),
+  before: State = improvable(),
+  caller: Str = "ravi",
+  role: Role = :solver,
+) -> Text? {
+  var after = copy before, tx = saved_state.fake_tx(caller, today, role.rank)
   make_edit(edit after)
   saved_state.run_rules(before, after, edit tx)
   tx.broken_rule.map(broken => "{broken.text()}")
+}
+
+// A store that has only schedule "s".
+fn with_plan(routes: [Route], keep_ends: Bool = false) -> State {
+  var state = State {}
+  _ = state.add_schedule("s", "Test", march(1), routes, today, keep_ends)
+  state
+}
+
+fn past_change() -> Change {
+  Change { at: today, solver: "ravi", saving: 1, cost: 1, moves: [] }
+}
+
+// Its two aircraft have the wrong flights, and its history has one row.
+fn improvable() -> State {
+  var state = with_plan([small([full()]), large([empty()])])
+  state.changes.insert(("s", 1), past_change())
+  state
 }
 
 fn save(edit state: State, routes: [Route], saving: Int, version: Int = 1) {
@@ -55,7 +67,7 @@ test "a real improvement passes" {
 }
 
 test "only a planner removes a schedule" {
-  expect broken_rule(state => state.remove_schedule("s", today), :planner) is none
+  expect broken_rule(state => state.remove_schedule("s", today), role: :planner) is none
   expect broken_rule(state => state.remove_schedule("s", today))
     == "only a planner adds or removes a schedule"
 }
@@ -76,7 +88,7 @@ fn broken_by_upload(routes: [Route], spoil: fn(edit State)) -> Text? {
   broken_rule(state => {
     _ = state.add_schedule("new", "New", march(1), routes, today)
     spoil(edit state)
-  }, :planner)
+  }, role: :planner)
 }
 
 test "a new schedule has each flight once, though another may have it too" {
@@ -132,29 +144,21 @@ test "a flight isn't lost or altered" {
     == rule
 }
 
-// Returns the first rule that's broken by a real improvement to this plan.
-fn broken_by_swap(before: State, routes: [Route]) -> Text? {
-  var after = copy before, tx = saved_state.fake_tx("ravi", today, Role.solver.rank)
-  save(edit after, routes, 100_000)
-  saved_state.run_rules(before, after, edit tx)
-  tx.broken_rule.map(broken => "{broken.text()}")
-}
-
 test "a pinned flight isn't moved, even for a saving" {
   pinned = Flight { ..full(), pinned: true }
-  var before = State {}
-  _ = before.add_schedule("s", "Test", march(1), [small([pinned]), large([empty()])], today)
-  expect broken_by_swap(before, [small([empty()]), large([pinned])])
-    == "a pinned flight keeps its aircraft"
+  before = with_plan([small([pinned]), large([empty()])])
+  expect broken_rule(
+    state => save(edit state, [small([empty()]), large([pinned])], 100_000),
+    before,
+  ) == "a pinned flight keeps its aircraft"
 }
 
 test "two types trade places only without `keep_ends`" {
   (to_goa, keep_ends) = (Flight { ..empty(), to: "GOI" }, each(false, true))
   a321 = AircraftType { ..a320(), name: "A321", seats: 230 }
-  var before = State {}
-  routes: List<Route> = [small([full()]), flying("VT-L", [to_goa], a321)]
-  _ = before.add_schedule("s", "Test", march(1), routes, today, keep_ends)
-  broken = broken_by_swap(before, [small([to_goa]), flying("VT-L", [full()], a321)])
+  before = with_plan([small([full()]), flying("VT-L", [to_goa], a321)], keep_ends)
+  traded: List<Route> = [small([to_goa]), flying("VT-L", [full()], a321)]
+  broken = broken_rule(state => save(edit state, traded, 100_000), before)
   if keep_ends {
     expect broken == "a schedule with keep_ends keeps its ends"
   } else {
@@ -203,16 +207,14 @@ test "a hold keeps others off until it lapses" {
 test "a long history isn't removed in one write" {
   count = each(max_changes_removed, max_changes_removed + 1)
   var before = State {}
-  change = Change { at: today, solver: "ravi", saving: 1, cost: 1, moves: [] }
-  for number in 1..=count { before.changes.insert(("s", number), change) }
+  for number in 1..=count { before.changes.insert(("s", number), past_change()) }
 
-  var after = copy before, tx = saved_state.fake_tx("priya", today, Role.planner.rank)
-  _ = after.changes.remove_range(:under("s"))
-  saved_state.run_rules(before, after, edit tx)
+  broken =
+    broken_rule(state => { _ = state.changes.remove_range(:under("s")) }, before, "priya", :planner)
   if count == max_changes_removed {
-    expect tx.broken_rule is none
+    expect broken is none
   } else {
-    expect tx.broken_rule?.text() == "one write removes only a few changes"
+    expect broken == "one write removes only a few changes"
   }
 }
 
@@ -221,13 +223,11 @@ test "one solver can't end another's claim" {
     each(("uday", Role.solver, true), ("priya", Role.planner, true), ("ravi", Role.solver, false))
   var before = State {}
   hold(edit before, "first", today + 1h)
-  var after = copy before, tx = saved_state.fake_tx(caller, today, role.rank)
-  after.claims.remove("first")
-  saved_state.run_rules(before, after, edit tx)
+  broken = broken_rule(state => state.claims.remove("first"), before, caller, role)
   if is_allowed {
-    expect tx.broken_rule is none
+    expect broken is none
   } else {
-    expect tx.broken_rule?.text() == "only its solver or a planner ends a claim"
+    expect broken == "only its solver or a planner ends a claim"
   }
 }
 
@@ -237,12 +237,9 @@ fn broken_by_editing_claim(caller: Str, taken_until: Moment, make_edit: fn(edit 
   var before = State {}
   hold(edit before, "first", today - 1h)
   hold(edit before, "second", taken_until)
-  var after = copy before, tx = saved_state.fake_tx(caller, today, Role.planner.rank)
-  var portion = after.claims.get("first") else panic("it was just added")
+  var portion = before.claims.get("first") else panic("it was just added")
   make_edit(edit portion)
-  after.claims.put("first", portion)
-  saved_state.run_rules(before, after, edit tx)
-  tx.broken_rule.map(broken => "{broken.text()}")
+  broken_rule(state => state.claims.put("first", portion), before, caller, :planner)
 }
 
 test "a planner can't renew another's claim, and its solver can't change more than its hold" {
