@@ -34,21 +34,25 @@ pub spec fn has_no_rival(state: State, id: Str, portion: Portion, now: Moment) -
   }
 }
 
-fn held_tails(state: State, schedule: Str, now: Moment) -> Set<Text> {
-  claim every tail: Text { result.has(tail) == not is_free(state, schedule, tail, now) }
+// The schedule's aircraft that some claim holds, leaving out the claim whose id is `ignored`.
+fn held_tails(state: State, schedule: Str, now: Moment, ignored: Str? = none) -> Set<Text> {
+  claim every tail: Text {
+    result.has(tail) == any id: Text { ignored != id and holds(state, id, schedule, tail, now) }
+  }
 
-  portions = state.claims.all_with_key(it => it.schedule, schedule).values()
   var held = Set<Text>()
-  for index, portion in portions {
-    invariant every earlier in portions[..index] {
-      if now < earlier.held_until {
-        every claimed in earlier.aircraft { held.has(claimed.tail) }
+  for row in state.claims.all_with_key(it => it.schedule, schedule) {
+    invariant every tail in held {
+      any id: Text { ignored != id and holds(state, id, schedule, tail, now) }
+    }
+
+    invariant every id: Text, tail: Text {
+      if ignored != id and holds(state, id, schedule, tail, now) {
+        held.has(tail) or _rest.rows_left().has(id)
       }
     }
 
-    invariant every tail in held { not is_free(state, schedule, tail, now) }
-
-    if portion.is_holding(now) { add_tails(edit held, portion) }
+    if row.value().is_holding(now) and ignored != row.key() { add_tails(edit held, row.value()) }
   }
 
   held
@@ -205,12 +209,8 @@ pub fn renew(edit state: State, id: Str, held_until: Moment, now: Moment) {
   claim identical(state, State { ..old state, claims: state.claims })
 
   portion = error.found(state.claims.get(id))
-
-  // The claim is set aside, so any hold that's left on its aircraft is another's. A refusal doesn't
-  // lose it, since the store saves nothing of a change that fails.
-  state.claims.remove(id)
-  refuse_if_held(state, portion, now)
-  state.claims.insert(id, Portion { ..portion, held_until })
+  refuse_if_rival(state, id, portion, now)
+  state.claims.put(id, Portion { ..portion, held_until })
 }
 
 // A planner may release anyone's claim, and a solver only their own.
@@ -275,11 +275,10 @@ pub fn unchanged_routes(state: State, portion: Portion) -> List<Route> {
   routes
 }
 
-pub fn refuse_if_held(state: State, portion: Portion, now: Moment) {
-  claim succeeds
-    == every claimed in portion.aircraft { is_free(state, portion.schedule, claimed.tail, now) }
+pub fn refuse_if_rival(state: State, id: Str, portion: Portion, now: Moment) {
+  claim succeeds == has_no_rival(state, id, portion, now)
 
-  held = held_tails(state, portion.schedule, now)
+  held = held_tails(state, portion.schedule, now, ignored: id)
   if portion.aircraft.first_where(claimed => held.has(claimed.tail)) is some(taken) {
     fail refuse(
       409,

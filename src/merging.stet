@@ -1,5 +1,5 @@
 // Merges an improvement into a schedule's plan, and records it.
-import ./claiming { are_current, is_free, is_unchanged, refuse_if_held, unchanged_routes }
+import ./claiming { are_current, has_no_rival, is_unchanged, refuse_if_rival, unchanged_routes }
 import ./coverage { is_covered_alike, repeats_no_flight }
 import ./ends { End, ends_as, times_ended }
 import ./fleet { Flight, Tail }
@@ -11,7 +11,13 @@ import ./state { Assignment, Change, Move, Portion, Schedule, State }
 
 pub data Merged { saving: Int, moves: List<Move> }
 
-pub fn merge(edit state: State, portion: Portion, given: Proposal, now: Moment) -> Merged {
+pub fn merge(
+  edit state: State,
+  claim_id: Str,
+  portion: Portion,
+  given: Proposal,
+  now: Moment,
+) -> Merged {
   // Over all that's stored, each flight is flown as often as before, and the cost falls by the
   // saving.
   claim if succeeds {
@@ -37,14 +43,12 @@ pub fn merge(edit state: State, portion: Portion, given: Proposal, now: Moment) 
     repeats_no_flight(state.assignments)
   }
 
-  // None of the aircraft had changed since the claim, and no claim was holding one.
+  // None of the aircraft had changed since the claim, and no other claim was holding one.
   claim if succeeds {
     every index in 0..portion.aircraft.size { is_unchanged(old state, portion, index) }
   }
 
-  claim if succeeds {
-    every claimed in portion.aircraft { is_free(old state, portion.schedule, claimed.tail, now) }
-  }
+  claim if succeeds { has_no_rival(old state, claim_id, portion, now) }
 
   // No other aircraft changes.
   claim every key: (Text, Text) {
@@ -86,9 +90,10 @@ pub fn merge(edit state: State, portion: Portion, given: Proposal, now: Moment) 
     }
   }
 
-  // A real improvement is never refused, if its aircraft are unchanged and free.
+  // A real improvement is never refused, if its aircraft are unchanged and no other claim holds
+  // one.
   claim every routes: List<Route>, meant: List<List<Flight>> {
-    if is_usable(old state, portion, now)
+    if is_usable(old state, claim_id, portion, now)
         and routes.size == portion.aircraft.size
         and are_current(old state, portion, routes)
         and repeats_no_flight(old state.assignments)
@@ -111,7 +116,7 @@ pub fn merge(edit state: State, portion: Portion, given: Proposal, now: Moment) 
     coverage.ids_are_unambiguous(state, portion, current)
   }
 
-  refuse_if_held(state, portion, now)
+  refuse_if_rival(state, claim_id, portion, now)
   improvement = judge(current, given.flights_for(current), state.keeps_ends(portion.schedule))
   replace_routes(edit state, portion, current, improvement.routes)
   prove every tail: Text, id: Text {
@@ -135,10 +140,9 @@ pub fn merge(edit state: State, portion: Portion, given: Proposal, now: Moment) 
   Merged { saving: improvement.saving, moves: moves_between(current, improvement.routes) }
 }
 
-spec fn is_usable(state: State, portion: Portion, now: Moment) -> Bool {
-  every index, claimed in portion.aircraft {
-    is_unchanged(state, portion, index) and is_free(state, portion.schedule, claimed.tail, now)
-  }
+spec fn is_usable(state: State, claim_id: Str, portion: Portion, now: Moment) -> Bool {
+  has_no_rival(state, claim_id, portion, now)
+    and every index in 0..portion.aircraft.size { is_unchanged(state, portion, index) }
 }
 
 // The version has gone up by one if the route has changed, and otherwise it's the same.

@@ -157,10 +157,8 @@ fn propose(solver: Solver, request: Request, id: Str, given: Proposal) -> Respon
   database.write(request, solver.caller, (state, tx) => {
     portion = claiming.own_claim(state, tx.user_id, id)
     name = tx.members.get(tx.user_id)?.name else panic("a caller is a member")
-
-    // The claim ends first, so any hold that's left on its aircraft is another claim's.
+    merged = merging.merge(edit state, id, portion, given, tx.now)
     state.claims.remove(id)
-    merged = merging.merge(edit state, portion, given, tx.now)
     change = merging.record(edit state, portion.schedule, merged, name, tx.now)
     Created(Accepted { change, saving: merged.saving }).respond()
   })
