@@ -163,7 +163,9 @@ pub fn open(edit state: State, id: Str, portion: Portion) {
   claim if succeeds { state.claims.row(id) == portion }
 
   if state.claims.count_by(it => it.solver, portion.solver) >= max_open_claims {
-    fail refuse(409, "too_many_claims", "You have 50 open claims. Release one first.")
+    fail refuse(409, "too_many_claims", `You have {_limit} open claims. Release one first.`, [
+      ("_limit", "{max_open_claims}"),
+    ])
   }
 
   state.claims.insert(id, portion)
@@ -171,7 +173,7 @@ pub fn open(edit state: State, id: Str, portion: Portion) {
 }
 
 // One page of a schedule's claims, with their ids. Ids sort by age, so the oldest comes first.
-pub fn open_claims(
+pub fn schedule_claims(
   state: State,
   schedule: Str,
   wanted: paging.Wanted,

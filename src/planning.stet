@@ -24,7 +24,7 @@ pub fn add_routes(edit router: http.Router<Text>) {
   })
 
   router.read("GET /schedules/:id/changes", list_changes)
-  router.read("GET /schedules/:id/claims", list_claims)
+  router.read("GET /schedules/:id/claims", list_schedule_claims)
   router.write("DELETE /schedules/:id", remove_schedule)
   router.background(
     () => jobs.when_due(database, state => state.removals.times(it => it.due), continue_removal)
@@ -104,7 +104,7 @@ fn list_changes(_: Planner, request: Request, id: Str, wanted: paging.Wanted) ->
   })
 }
 
-data ListedClaim is Json {
+data ScheduleClaim is Json {
   id: Text,
   solver: Text,
   held_until: Moment,
@@ -112,12 +112,17 @@ data ListedClaim is Json {
   aircraft: List<Tail>,
 }
 
-data ClaimPage is Json { claims: List<ListedClaim>, next: Text? }
+data ScheduleClaimPage is Json { claims: List<ScheduleClaim>, next: Text? }
 
-fn list_claims(_: Planner, request: Request, id: Str, wanted: paging.Wanted) -> ClaimPage {
+fn list_schedule_claims(
+  _: Planner,
+  request: Request,
+  id: Str,
+  wanted: paging.Wanted,
+) -> ScheduleClaimPage {
   page = database.read(request, state => {
     if not state.schedules.has(id) { fail error.not_found() }
-    claiming.open_claims(state, id, wanted)
+    claiming.schedule_claims(state, id, wanted)
   })
 
   // These are read after the claims. Otherwise a new claim's solver could be missing, or the lapsed
@@ -125,7 +130,7 @@ fn list_claims(_: Planner, request: Request, id: Str, wanted: paging.Wanted) -> 
   (members, now) = (database.members(), Clock.now())
   claims = page.items.map(((claim_id, portion)) => {
     solver = members.get(portion.solver) else panic("no member is ever removed")
-    ListedClaim {
+    ScheduleClaim {
       id: claim_id,
       solver: solver.name,
       held_until: portion.held_until,
@@ -134,7 +139,7 @@ fn list_claims(_: Planner, request: Request, id: Str, wanted: paging.Wanted) -> 
     }
   })
 
-  ClaimPage { claims, next: page.next }
+  ScheduleClaimPage { claims, next: page.next }
 }
 
 fn remove_schedule(planner: Planner, request: Request, id: Str) -> Response {

@@ -5,7 +5,8 @@ import server/http { Request, Response }
 import ./calendar { Period, Time }
 import ./route { Unworkable }
 
-// Each `{name}` in the sentence stands for one of the details, which stay out of the log.
+// Each `{name}` in the sentence stands for one of the details, which stay out of the log. One whose
+// name begins with _ only fills in the sentence, and isn't among the reply's `details`.
 pub fn refuse(
   status: u16,
   code: error.Sentence,
@@ -22,7 +23,8 @@ pub fn respond(request: Request, failure: error.Error) -> Response {
   var message = copy sentence
   for (name, value) in details { message = message.replace("\{{name}}", value) }
 
-  body = Body { error: failure.client_code(), message, details: Map.of_pairs(details) }
+  listed = details.filter(((name, _)) => not name.starts_with("_"))
+  body = Body { error: failure.client_code(), message, details: Map.of_pairs(listed) }
   http.json(failure.status, json.encode(body))
 }
 

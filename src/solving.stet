@@ -19,7 +19,7 @@ import ./views { RouteView }
 pub fn add_routes(edit router: http.Router<Text>) {
   router.read("GET /schedules", list_schedules)
   router.write("POST /schedules/:id/claims", claim_aircraft)
-  router.read("GET /claims", list_claims)
+  router.read("GET /claims", list_own_claims)
   router.read("GET /claims/:id", show_claim)
   router.write("PUT /claims/:id/hold", renew_hold)
   router.write("DELETE /claims/:id", release_claim)
@@ -106,14 +106,14 @@ fn claim_aircraft(solver: Solver, request: Request, id: Str, wanted: NewClaim) -
   })
 }
 
-data ClaimEntry is Json { id: Text, schedule: Text, held_until: Moment, aircraft: List<Tail> }
-data OpenClaims is Json { claims: List<ClaimEntry> }
+data OwnClaim is Json { id: Text, schedule: Text, held_until: Moment, aircraft: List<Tail> }
+data OwnClaims is Json { claims: List<OwnClaim> }
 
-fn list_claims(solver: Solver, request: Request) -> OpenClaims {
+fn list_own_claims(solver: Solver, request: Request) -> OwnClaims {
   database.read(request, state => {
     own = state.claims.all_with_key(it => it.solver, solver.caller.id).to_list()
-    OpenClaims {
-      claims: own.map(((id, portion)) => ClaimEntry {
+    OwnClaims {
+      claims: own.map(((id, portion)) => OwnClaim {
         id,
         schedule: portion.schedule,
         held_until: portion.held_until,

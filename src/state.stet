@@ -25,7 +25,9 @@ pub data Assignment { route: Route, version: Int = 0 }
 
 pub data Claimed { tail: Tail, version: Int }
 
-// The aircraft that a solver has claimed. Once `held_until` has come, others may claim them too.
+// What users call a claim: the portion of a schedule that a solver has been given. It has this name
+// because `claim` is Stet's keyword for what's proved, and can't name a variable. Once `held_until`
+// has come, others may claim these aircraft too.
 pub data Portion { schedule: Text, solver: Text, aircraft: List<Claimed>, held_until: Moment }
   where every later in 0..@aircraft.size {
     every earlier in 0..later { @aircraft[earlier].tail != @aircraft[later].tail }

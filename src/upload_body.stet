@@ -48,7 +48,9 @@ pub fn Upload.check_size(self) {
   claim succeeds == (@aircraft.sum(given => given.flights.size) <= 50_000)
 
   if @aircraft.sum(given => given.flights.size) > max_flights {
-    fail refuse(422, "too_many_flights", "A schedule can't have more than 50,000 flights.")
+    fail refuse(422, "too_many_flights", `A schedule can't have more than {_limit} flights.`, [
+      ("_limit", max_flights.with_commas()),
+    ])
   }
 }
 
