@@ -1,7 +1,8 @@
 // Chooses a few aircraft whose routes meet, favouring those that have led to savings before.
 import random { Rng }
-import ./meeting { ever_meet, meet, those_that_meet }
+import ./meeting { ever_meet, meet }
 import ./route { Route }
+import ./sweep
 import ./track_record { TrackRecord }
 
 pub type GroupSize = Int where 2 <= it <= 8
@@ -56,7 +57,7 @@ pub fn choose(candidates: [Candidate], size: GroupSize, edit rng: Rng) -> List<I
 fn with_partners(candidates: [Candidate]) -> Set<Int> {
   claim every one in 0..candidates.size { result.has(one) or meets_nobody(candidates, one) }
 
-  those_that_meet(candidates.map(candidate => candidate.route))
+  sweep.with_partners(candidates.map(candidate => candidate.route))
 }
 
 // Adds some of `others` to `first`, one at a time.

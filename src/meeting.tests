@@ -1,6 +1,5 @@
-import random { Rng }
-import ./fleet { Aircraft, AircraftType, Flight }
-import ./samples { a320, aircraft, at, flight, flying, march }
+import ./fleet { Aircraft, Flight }
+import ./samples { aircraft, at, flight, flying, march }
 
 // This one is at BOM from 08:00 to 09:00, and then goes to Goa for the night.
 fn through_mumbai() -> Route {
@@ -41,32 +40,4 @@ test "an aircraft meets others up to the minute of its `ends_by`, and no later" 
   given = aircraft("VT-B", flights.first()?.from else "BOM")
   other = Route(Aircraft { ..given, ends_by: at(ends_by) }, flights, march(1))
   expect meet(through_mumbai(), other) == is_met and meet(other, through_mumbai()) == is_met
-}
-
-// Up to three flights in the day's first minutes, so that ties and near misses are common.
-fn short_route(number: Int, edit rng: Rng) -> Route {
-  airports = ["DEL", "BOM", "BLR"]
-  var place = airports[rng.below(3)], minute = rng.below(12), flights = List<Flight>()
-  var given = aircraft("VT-{number}", place, AircraftType { ..a320(), turnaround_minutes: 0 })
-  given.ready = at(minute)
-  for leg in 0..rng.below(4) {
-    (to, departs) = (airports[rng.below(3)], minute + rng.below(3))
-    minute = departs + 1 + rng.below(6)
-    flights.push(flight("F{number}-{leg}", place, to, departs, minute))
-    place = to
-  }
-
-  if rng.chance(0.5) { given.ends_by = at(minute + rng.below(3)) }
-  Route(given, flights, march(1))
-}
-
-test "the routes that meet some other are just those that comparing each pair finds" (seed: Int) {
-  var rng = random.new(seed)
-  for count in 0..10 {
-    routes = List.filled_by(count, number => short_route(number, edit rng))
-    found = those_that_meet(routes.map(route => route))
-    for one, route in routes {
-      expect found.has(one) == routes.any(other => other != route and meet(route, other))
-    }
-  }
 }
