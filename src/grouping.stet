@@ -35,29 +35,61 @@ pub fn choose(candidates: [Candidate], size: GroupSize, edit rng: Rng) -> List<I
     every one in 0..candidates.size { meets_nobody(candidates, one) }
   }
 
-  var untried = List.filled_by(candidates.size, index => index)
-  while not untried.is_empty() {
-    invariant every one in untried { 0 <= one < candidates.size }
-    invariant every one in 0..candidates.size { untried.has(one) or meets_nobody(candidates, one) }
+  if candidates.is_empty() { return none }
+  first_try = draw_group(candidates, positions(candidates), size, edit rng)
+  if first_try.size >= 2 { return first_try }
 
-    first = draw(untried, one => candidates[one].record.overall.promise(), edit rng)
-    untried.retain(one => one != first)
-    group = grow(candidates, first, untried, size, edit rng)
-    if group.size >= 2 { return group }
-
-    // That one meets nobody, so drop all who are like it. Each would only be drawn and passed over,
-    // so the others' chances stay the same, and the next draw finds a group.
-    partnered = with_partners(candidates)
-    untried.retain(one => partnered.has(one))
-  }
-
-  none
+  // That draw began with an aircraft that meets nobody. That's rare, so only now is it worth
+  // finding the ones that do. Leaving out the rest doesn't change their chances.
+  partnered = with_partners(candidates)
+  if partnered.is_empty() { return none }
+  draw_group(candidates, partnered, size, edit rng)
 }
 
-fn with_partners(candidates: [Candidate]) -> Set<Int> {
-  claim every one in 0..candidates.size { result.has(one) or meets_nobody(candidates, one) }
+// Each of these candidates meets another of them.
+spec fn all_have_partners(candidates: [Candidate], among: [Int]) -> Bool {
+  every one in among {
+    0 <= one < candidates.size and any other in among {
+      0 <= other < candidates.size
+        and other != one
+        and ever_meet(candidates[one].route, candidates[other].route)
+    }
+  }
+}
 
-  sweep.with_partners(candidates.map(candidate => candidate.route))
+fn with_partners(candidates: [Candidate]) -> List<Int> {
+  claim every one in 0..candidates.size { result.has(one) or meets_nobody(candidates, one) }
+  claim all_have_partners(candidates, result)
+
+  found = sweep.with_partners(candidates.map(candidate => candidate.route))
+  prove every one in found {
+    0 <= one < candidates.size and any other in 0..candidates.size {
+      found.has(other)
+        and other != one
+        and ever_meet(candidates[one].route, candidates[other].route)
+    }
+  }
+
+  positions(candidates).filter(one => found.has(one))
+}
+
+fn positions(candidates: [Candidate]) -> List<Int> {
+  claim every one: Int { result.has(one) == (0 <= one < candidates.size) }
+
+  all = List.filled_by(candidates.size, index => index)
+  prove every one in 0..candidates.size { all[one] == one }
+  all
+}
+
+// Draws one of `among`, and grows a group around it from the rest.
+fn draw_group(candidates: [Candidate], among: [Int], size: GroupSize, edit rng: Rng) -> List<Int> {
+  require not among.is_empty()
+  proved require every one in among { 0 <= one < candidates.size }
+  claim 1 <= result.size <= size and is_linked(candidates, result)
+  claim if all_have_partners(candidates, among) { result.size >= 2 }
+
+  first = draw(among, one => candidates[one].record.overall.promise(), edit rng)
+  grow(candidates, first, among.filter(one => one != first), size, edit rng)
 }
 
 // Adds some of `others` to `first`, one at a time.

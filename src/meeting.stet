@@ -67,7 +67,7 @@ pub fn meet(a: Route, b: Route) -> Bool {
   false
 }
 
-proof fn later_stays_begin_later(route: Route, index: Int) {
+pub proof fn later_stays_begin_later(route: Route, index: Int) {
   require 0 <= index <= route.flights.size
   claim stay(route, index).span.from <= stay(route, index).span.until
   claim every later in (index + 1)..=route.flights.size {
