@@ -162,6 +162,12 @@ pub fn open(edit state: State, id: Str, portion: Portion) {
   claim succeeds == ((old state.claims).rows_with(it => it.solver, portion.solver).size() < 50)
   claim if succeeds { state.claims.row(id) == portion }
 
+  // No other claim changes, and no other schedule's track records.
+  claim state.claims.differs_only_at(old state.claims, id)
+  claim every key: (Text, Text) {
+    key.0 == portion.schedule or state.records.row(key) == (old state.records).row(key)
+  }
+
   if state.claims.count_by(it => it.solver, portion.solver) >= max_open_claims {
     fail refuse(409, "too_many_claims", `You have {_limit} open claims. Release one first.`, [
       ("_limit", "{max_open_claims}"),

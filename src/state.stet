@@ -214,6 +214,10 @@ pub fn State.record_of(self, schedule: Str, tail: Str) -> TrackRecord {
 }
 
 pub fn State.count_outcome(edit self, schedule: Str, outcome: Outcome, group: [Tail]) {
+  claim every key: (Text, Text) {
+    key.0 == schedule or @records.row(key) == (old @records).row(key)
+  }
+
   for tail in group {
     var record = @record_of(schedule, tail)
     record.count(outcome, tail, group)
