@@ -39,9 +39,9 @@ pub fn choose(candidates: [Candidate], size: GroupSize, edit rng: Rng) -> List<I
   first_try = draw_group(candidates, positions(candidates), size, edit rng)
   if first_try.size >= 2 { return first_try }
 
-  // That draw began with an aircraft that meets nobody. That's rare, so only now is it worth
-  // finding the ones that do. Leaving out the rest doesn't change their chances.
-  partnered = with_partners(candidates)
+  // That draw began with an aircraft that meets nobody. A sweep costs more than a draw, so
+  // it's only made now. Leaving out all who meet nobody doesn't change the others' chances.
+  partnered = partnered_positions(candidates)
   if partnered.is_empty() { return none }
   draw_group(candidates, partnered, size, edit rng)
 }
@@ -57,7 +57,7 @@ spec fn all_have_partners(candidates: [Candidate], among: [Int]) -> Bool {
   }
 }
 
-fn with_partners(candidates: [Candidate]) -> List<Int> {
+fn partnered_positions(candidates: [Candidate]) -> List<Int> {
   claim every one in 0..candidates.size { result.has(one) or meets_nobody(candidates, one) }
   claim all_have_partners(candidates, result)
 
@@ -76,9 +76,7 @@ fn with_partners(candidates: [Candidate]) -> List<Int> {
 fn positions(candidates: [Candidate]) -> List<Int> {
   claim every one: Int { result.has(one) == (0 <= one < candidates.size) }
 
-  all = List.filled_by(candidates.size, index => index)
-  prove every one in 0..candidates.size { all[one] == one }
-  all
+  List.filled_by(candidates.size, index => index)
 }
 
 // Draws one of `among`, and grows a group around it from the rest.
