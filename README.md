@@ -1,20 +1,23 @@
 # Aircraft schedules improved piecemeal
 
-An HTTP service that hands separate portions of an airline's schedule to outside solvers, checks
-their proposals, and merges the improvements into one valid plan.
+This is an HTTP service for an airline's route planners, who have a workable assignment of flights
+to aircraft and want a cheaper one. It hands separate portions of the schedule to outside solvers,
+checks their proposals, and merges the improvements into one valid plan.
 
-A planner uploads a workable assignment of flights to aircraft. A solver, whether a person or a
-program, claims a few aircraft whose routes meet, and sends back their flights rearranged. The
-service prices the proposal itself, and merges it if it's valid and cheaper. Aircraft that have led
-to savings, alone or together, are handed out more often.
+A planner uploads the schedule. A solver, whether a person or a program, claims a few aircraft whose
+routes meet, and sends back their flights rearranged. The service prices the proposal itself, and
+merges it if it's valid and cheaper. Aircraft that have led to savings, alone or together, are
+handed out more often.
 
 ## Running it
+Build the service, and start it with its first admin:
 
     stet build
     ADMIN_NAME=asha ADMIN_PASSWORD='a long password' tmp/main
 
-It listens on 127.0.0.1:8080 (`HOST`, `PORT`) and keeps its data in data/ (`DATA`). In another
-shell, with curl and jq:
+It listens on 127.0.0.1:8080 and keeps its data in data/. Set `HOST`, `PORT` or `DATA` to change
+those. To improve a first schedule, run this in another shell in the same folder. It needs curl and
+jq, and a service that has no data yet.
 
 ```sh
 api=127.0.0.1:8080
@@ -23,16 +26,24 @@ asha="Authorization: Bearer $(token login asha)"
 ravi="Authorization: Bearer $(token join ravi)"
 
 # Asha admits Ravi as a solver, and uploads a schedule.
-curl -s -X PUT $api/members/ravi/role -H "$asha" --json '{"role": "solver"}'
+curl -s -X PUT $api/members/ravi/role -H "$asha" --json '{"role": "solver"}' | jq -c .
 schedule=$(curl -s $api/schedules -H "$asha" --json @examples/monday.json | jq -r .id)
 
 # Ravi is given VT-AAA and VT-BBB, and moves the full Mumbai flights to the larger one.
 claim=$(curl -s $api/schedules/$schedule/claims -H "$ravi" --json '{"size": 2}' | jq -r .id)
 curl -s $api/claims/$claim/proposal -H "$ravi" --json '{"routes": {
-  "VT-AAA": ["XY201", "XY202"], "VT-BBB": ["XY101", "XY102", "XY203"]}}'
-# {"change":1,"saving":390000}
+  "VT-AAA": ["XY201", "XY202"], "VT-BBB": ["XY101", "XY102", "XY203"]}}' | jq -c .
 
-curl -s $api/schedules/$schedule/changes -H "$asha" | jq
+# Asha sees who changed which aircraft, what it saved, and what the plan now costs.
+curl -s $api/schedules/$schedule/changes -H "$asha" | jq -c '.changes[] | {solver, aircraft, saving, cost}'
+```
+
+It prints Ravi's new role, his accepted proposal, and that change as the planner sees it:
+
+```json
+{"name":"ravi","role":"solver"}
+{"change":1,"saving":390000}
+{"solver":"ravi","aircraft":["VT-AAA","VT-BBB"],"saving":390000,"cost":2735000}
 ```
 
 ## Routes
@@ -50,15 +61,15 @@ The roles are newcomer, solver, planner and admin, and each includes the ones be
 | `GET /schedules/:id/claims` | planner | Every open claim, oldest first: its `id`, `solver`, `aircraft`, `held_until` and whether it's still `holding` |
 | `DELETE /schedules/:id` | planner | Removes a schedule, with its claims and history |
 | `GET /schedules` | solver | Lists the schedules' names and dates |
-| `POST /schedules/:id/claims` | solver | Claims up to `size` aircraft (2 to 8, default 4) for `hold_minutes` (1 to 480, default 30) |
+| `POST /schedules/:id/claims` | solver | Claims up to `size` aircraft (2 to 8, default 4) for `hold_minutes` (1 to 480, default 30). A solver may have 50 claims open |
 | `GET /claims`, `/claims/:id` | solver | The caller's open claims, or one with all that's needed to solve it |
 | `PUT /claims/:id/hold` | solver | Sets their claim's hold to end `hold_minutes` from now (1 to 480, default 30), even if that's sooner, and returns the claim. A lapsed hold can be renewed, unless its aircraft have changed or another claim holds one |
-| `POST /claims/:id/proposal` | solver | Proposes `routes`: each aircraft's flight ids, in flying order |
+| `POST /claims/:id/proposal` | solver | Proposes `routes`: each aircraft's flight ids, in flying order. An aircraft that's left out keeps its flights. If the proposal is accepted, the claim ends |
 | `DELETE /claims/:id` | solver | Gives the aircraft back. A planner may end anyone's claim this way, lapsed or not |
 
-Members, schedules, changes and a schedule's claims come in pages: pass a reply's `next` as `?from=`
-until there's none. `GET /healthz` is a readiness check, which doesn't show whether writes can be
-saved.
+Members, schedules, changes and a schedule's claims come in pages of up to `?limit=` entries (1 to
+200, default 50). Pass a reply's `next` as `?from=` until there's none. `GET /healthz` is a
+readiness check, which doesn't show whether writes can be saved.
 
 A wrong `old_password` gets 403 `bad_password`, and a `new_password` that joining would refuse gets
 the same 400 `bad_password`. Neither changes anything.
@@ -189,105 +200,86 @@ needs nothing beyond its claim: a pinned flight stays where the claim shows it, 
 the claim's own aircraft have to end with as many of each type at each airport as they do now.
 
 ## What's proved
-The proofs take the store's word that it returns the rows that were put in it. They don't show that
-a request finishes: it could still panic, or run out of time or memory.
+These hold for every input. The proofs take the store's word that it returns the rows that were put
+in it, and don't show that a request finishes: it could panic, or run out of time or memory.
 
-**Of every write,** by any route, including one that's added later (src/invariants.stet):
+**Every write keeps these,** by any route, including one that's added later (src/invariants.stet).
+Rows from an earlier release aren't checked again for a repeated flight id, an aircraft that starts
+overdue, or what a removed schedule left behind.
 - Every stored route can be flown: its aircraft is at the right airport with time to turn around,
-  and is never overdue for maintenance.
-- Every stored route keeps its `barred_airports`, `max_flight_minutes`, `allowed_types`, `ends_at`
-  and `ends_by`. No pinned flight leaves its aircraft. In a schedule with `keep_ends`, no change
-  alters how many aircraft of a type end at an airport.
-- Every flight has exactly one aircraft. A schedule starts with each flight id once, and never
-  gains, loses, repeats or alters a flight. Its aircraft keep everything but their flights.
+  and is never overdue for maintenance. Routes keep their [limits](#limits), and no change moves a
+  pinned flight or breaks a stored `keep_ends`.
+- Every flight has exactly one aircraft, and no schedule gains, loses, repeats or alters a flight.
 - A schedule's cost starts as the price of its routes. They change only if that price falls, and the
-  cost falls by just as much. Nothing else about the schedule changes, not even `uploaded_cost`
-  or `keep_ends`.
+  cost falls by just as much. Nothing else about the schedule or its aircraft changes.
 - Each fall adds one row to the history, with that saving and the new cost. No other row is added,
   edited or removed while the schedule exists.
-- A new claim gets no aircraft that another holds, and records each one's current version. A version
-  goes up by one when its aircraft's flights change, and never otherwise.
-- A claim is renewed only by its solver, and only while its aircraft are unchanged and no other
-  claim holds one. Its `held_until` changes, and nothing else: no plan, history or other claim.
-- An aircraft's flights change only if the caller has a claim on it, none of that claim's aircraft
-  has changed since, and no other claim holds it. The change ends that claim.
-- Removing a schedule leaves none of its routes, claims or track records. Any history that's left
-  is marked to be cleared. That it then goes is only tested.
+- A claim is made or renewed only by its solver, on aircraft that are unchanged and that no other
+  claim holds. A renewal changes only its `held_until`.
+- An aircraft's flights change only by using up the caller's claim on it, and only if none of that
+  claim's aircraft has changed since and no other claim holds it.
+- Removing a schedule leaves none of its routes, claims or track records, and any history that's
+  left is marked to be cleared.
 
-Rows that an earlier release saved aren't checked again for a repeated flight id, an aircraft that
-starts overdue, or what a removed schedule left behind.
-
-**Of the steps that requests are built from.** Each step is proved by itself. That a request takes
-the right steps in the right order, and replies with their results, is only tested.
+**Each of these steps is proved by itself.** Requests are built from them.
 - An upload that has been read is accepted if, and only if, it has at most 50,000 flights, repeats
   no flight id, tail or type, names only listed types, and each aircraft doesn't start overdue and
-  can fly its flights within its limits, and they depart on the schedule's days. Where those days
-  begin and end is only tested.
-- Each aircraft is stored with its uploaded type, `starts_at`, `ready`, `nights_away`, flights and
-  limits. That the upload's `keep_ends` is the one that's stored is only tested.
-- A route's `total` cost is as [A schedule](#a-schedule) says, whatever its limits. Its split into
-  `flying`, `lost_fares` and `nights_away` is only tested, and so is adding up the routes for the
-  `cost` that a plan or a claim shows.
-- An open claim holds its aircraft until its stored `held_until`, and no longer. That this is
-  `hold_minutes` away, and is the time that a renewal's reply and the lists show, is only tested.
-- A group has from 2 to `size` free aircraft, linked by stored routes that meet, and one is found
-  whenever two free aircraft meet. When a stay at an airport begins and ends, as at `ends_by`, is
-  only tested, and so is that a group is as large as it can be.
-- Once a group is found, a claim is opened unless its solver has 50 already. It shows the stored
-  routes with their limits and `total` costs, and only while they're unchanged. It also shows its
-  stored `held_until` and the schedule's `keep_ends`.
-- If a solver can still read its claim, renewing it stores the new `held_until`, unless another
-  claim holds one of its aircraft. That a renewal gets the same refusals as `GET /claims/:id`, and
-  that a refused one saves nothing, is only tested.
-- A page of a schedule's claims has only stored claims of that schedule. That the pages miss none,
-  go oldest first and give each solver's name is only tested.
-- An open claim is released if, and only if, the caller is its solver, a planner or an admin. That
-  removes it, and changes no plan, no history and no other claim. Finding the caller's role is only
-  tested.
-- A merge gives each claimed aircraft the flights that the solver listed for it, in that order, or
-  leaves it its own if it isn't mentioned. It changes no other aircraft, and nothing if it refuses.
-- A merge refuses no proposal that has exactly the claim's flights on the claim's aircraft, can be
-  flown, keeps the limits that the claim shows and is strictly cheaper, if those aircraft are
+  can fly its flights within its limits, and they depart on the schedule's days. Each aircraft is
+  stored as it was given.
+- A route's `total` cost is as [A schedule](#a-schedule) says, whatever its limits.
+- A group has from 2 to `size` free aircraft, linked by routes that meet, and one is found whenever
+  two free aircraft meet. A claim on it is opened unless its solver has 50 already.
+- A claim holds its aircraft until its stored `held_until`, and no longer. It shows that time,
+  `keep_ends`, and the stored routes with their limits and `total` costs, while they're unchanged.
+- A claim that its solver can still read is renewed, unless another holds one of its aircraft.
+- An open claim is released if, and only if, the caller is its solver, a planner or an admin, and
+  that changes nothing else. A page of a schedule's claims has only its stored claims.
+- A merge gives the claimed aircraft the flights that were proposed, in order. It changes no other
+  aircraft, and nothing if it refuses. It refuses no proposal that has exactly the claim's flights
+  on its aircraft, can be flown within the limits and is strictly cheaper, if those aircraft are
   unchanged and no other claim holds one.
-- Each move that's recorded really happened, and no aircraft gains a flight without one. That no
-  move is listed twice, and that a change names the right solver, is only tested.
+- Each move that's recorded really happened, and no aircraft gains a flight without one.
 
 ## What's checked on every write
-As the server runs, the store refuses a change by anyone but a planner that adds or removes a
-schedule, or ends someone else's claim. Those two aren't proved.
-
-It also checks most of what's proved of every write (src/guards.stet). It refuses a change that
-drops, repeats or alters a flight, moves a pinned one, breaks `keep_ends`, misprices a new schedule,
-edits more of one than its cost, changes a route without a new version, changes a held aircraft,
-gives one aircraft to two claims, edits someone else's claim or more of one than its hold, changes a
-plan without making it cheaper, records a saving or a cost that isn't the real one, rewrites the
-history, or removes more than 25 of its rows at once.
+As the server runs, src/guards.stet checks most of the first list above again, and refuses a write
+that breaks it. It also lets only a planner or an admin add or remove a schedule, or end someone
+else's claim. That isn't proved.
 
 ## What's only tested
-- Who may use each route, and that only its solver can read a claim by `GET /claims/:id`.
-- That only an admin can lower an admin, that one always remains, even if two lower each other at
-  once, and that no restart undoes a lowering.
-- That no token or password from before a change of password works after it, through races, crashes
-  and restarts.
-- That no reply tells a newcomer that a schedule exists, or a solver which of the others made a
-  change or holds a claim.
-- That past success steers the choice of groups.
-- Reading a request, passing it to the steps above, and writing the reply. Random runs of the
-  whole service, with three solvers and a planner, are compared with a plain model of the rules:
-  its groups, holds, renewals, list of claims, limits, refusals, plan and history.
-- Which code and details a broken limit gets, and its place among the other refusals.
-- That crashes, disk faults, retries and races leave a merge or a renewal whole or absent.
-- That a renewal that gets 200 has set the hold that it shows, whatever key it's sent with, and that
-  3,000 of them leave room for other solvers' retries (test/renewals.stet).
-- That an ended claim stays ended, even after a crash or a disk fault, and that if it's ended just
-  as its proposal arrives, only one of the two succeeds.
-- The largest schedule, on the built program, with four solvers at once, both with no limits and
-  with limits on everything.
-- That claims in the largest schedule are quick even if almost no routes meet, so that 16 solvers
-  asking there keep another schedule's renewals waiting less than two seconds (test/few_meet.stet).
-- That a well-formed upload with too many flights gets `too_many_flights`, right up to 96 MiB
-  (test/too_large.stet).
-- That the commands for backing up and restoring work, and refuse a backup that's cut short
-  (test/backup.stet).
-- That a schedule and a claim saved before there were limits still work (test/upgrade.stet).
-- Removing a history of ten million moves (slow/long_history.stet, which is run by hand).
+- **Whole requests.** Tests show that a request is read correctly, takes the steps above in the
+  right order, and replies with their results. Random runs of the whole service are compared with a
+  plain model of the rules.
+- **Access.** Tests cover who may use each route or read a claim, and finding the caller's role. No
+  reply tells a newcomer that a schedule exists, or a solver who made a change or holds a claim.
+- **Accounts.** Only an admin can lower an admin, and one always remains. No token or password from
+  before a change of password works after it. Both are tried with races and restarts.
+- **Uploads and costs.** Tests cover where a schedule's days begin and end, that the upload's
+  `keep_ends` is the one that's stored, a cost's split into `flying`, `lost_fares` and
+  `nights_away`, and adding up the routes for the `cost` that a plan or a claim shows.
+- **Groups.** Tests cover when a stay at an airport begins and ends, as at `ends_by`, that a group
+  is as large as it can be, and that past success steers the choice.
+- **Holds.** A hold ends `hold_minutes` away, at the time that a renewal's reply and the lists show,
+  whatever key was sent. A renewal gets the same refusals as `GET /claims/:id`, and a refused one
+  saves nothing.
+- **Lists and refusals.** The pages of claims miss none, go oldest first and name each solver. A
+  change names the right solver, and lists no move twice. A broken limit gets the right code,
+  details and place among the other refusals.
+- **Failures.** Crashes, disk faults, retries and races leave a merge or a renewal whole or absent.
+  An ended claim stays ended, and a removed schedule's history is cleared in the end.
+- **Size and speed.** The scripts in test/ run the built program on the largest schedule, on uploads
+  of up to 96 MiB with too many flights, and on 3,000 renewals. With 16 solvers claiming where
+  almost no routes meet, a renewal in another schedule waits less than two seconds.
+- **Saved data.** Scripts also run the steps for backing up and restoring, and open data that was
+  saved before there were limits.
+
+## Changing it
+[SPEC.md](SPEC.md) is the brief, and [NOTES.md](NOTES.md) has the rules that this page doesn't give.
+The routes are in src/accounts.stet, src/planning.stet and src/solving.stet, and the stored data is
+in src/state.stet. Tests share the helpers in src/scenes.tests and src/samples.tests, and scripts
+share test/built.stet and test/uploads.stet. A change has to pass these two commands:
+
+    stet prove --thorough
+    stet test --thorough --scripts
+
+Run slow/long_history.stet by hand, as its first lines say. It removes a history of ten million
+moves.
