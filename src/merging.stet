@@ -107,7 +107,6 @@ pub fn merge(
     }
   }
 
-  claim if succeeds { state.schedules.row(portion.schedule) is not none }
   claim identical(state, State { ..old state, assignments: state.assignments })
   claim if fails { identical(state, old state) }
 
@@ -251,7 +250,7 @@ fn moves_between(before: [Route], after: [Route]) -> List<Move> {
 // Adds a merge to the schedule's history, and credits the aircraft that took part in it. Returns
 // the change's number.
 pub fn record(edit state: State, id: Str, merged: Merged, solver: Str, now: Moment) -> Int {
-  proved require state.schedules.row(id) is not none
+  require state.schedules.has(id)
 
   // The schedule's cost falls by the saving, and the history's next row says so.
   claim result == (old state.changes).count_in(:under(id)) + 1

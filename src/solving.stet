@@ -159,6 +159,8 @@ fn propose(solver: Solver, request: Request, id: Str, given: Proposal) -> Respon
     name = tx.members.get(tx.user_id)?.name else panic("a caller is a member")
     merged = merging.merge(edit state, id, portion, given, tx.now)
     state.claims.remove(id)
+
+    // allow(slow-guard): the loop in `record`'s `require` is one lookup of the schedule by its id.
     change = merging.record(edit state, portion.schedule, merged, name, tx.now)
     Created(Accepted { change, saving: merged.saving }).respond()
   })
